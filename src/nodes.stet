@@ -1,0 +1,118 @@
+// B-tree nodes, and how they're written to a data file and read back.
+//
+// A node in the file is never overwritten. A change writes new copies of the nodes that it touches,
+// so the tree from before the change stays whole.
+import bytes { Bytes }
+import crc
+import io
+import ./cells { Cells }
+
+const max_cached_bytes = 32 << 20
+const write_buffer_bytes = 1 << 20
+
+// The store's files don't hold what was written to them.
+pub data Damaged { reason: Text }
+
+// Where a node is in the data file. Whoever points to a node holds its checksum, so a node that's
+// intact but stale or misplaced is noticed too.
+pub data Extent {
+  at: Size,
+  size: Size,
+  checksum: u32,
+  subtree_size: Size,  // The bytes taken by this node and by all the nodes beneath it.
+}
+
+pub type Link = saved(Extent) | changed(Node)
+
+// A leaf has no children. A branch has one for each cell, whose key is that child's lower bound.
+pub data Node { cells: Cells = Cells {}, children: List<Link> = [] }
+
+pub fn Node.is_leaf(self) -> Bool { @children.is_empty() }
+
+data SavedNode { cells: Cells, children: List<Extent> }
+SavedNode is Bytes { is_saved = true }
+
+// Reads nodes from a data file, and keeps some in memory.
+pub type Reader { file: io.File, cache: Map<Extent, Frozen<Node>> = Map(), cached_bytes: Int = 0 }
+
+pub fn Reader.new(take file: io.File) -> Reader { Reader { file } }
+
+pub fn Reader.read(self, extent: Extent) -> Node {
+  encoded = @file.read_exact(extent.at, extent.size) else fail damaged(extent, "is cut short")
+  if crc.crc32c(0, encoded) != extent.checksum { fail damaged(extent, "has the wrong checksum") }
+
+  saved = bytes.try_decode<SavedNode>(encoded) else fail damaged(extent, "can't be decoded")
+  if not saved.is_well_formed(extent) { fail damaged(extent, "is malformed") }
+
+  Node { cells: take saved.cells, children: saved.children.map(child => Link.saved(child)) }
+}
+
+pub fn Reader.read_cached(edit self, extent: Extent) -> Frozen<Node> {
+  if @cache.get(extent) is some(node) { return node }
+
+  // The nodes near the root are back after one lookup, so it doesn't pay to choose which to drop.
+  if @cached_bytes > max_cached_bytes {
+    @cache.clear()
+    @cached_bytes = 0
+  }
+
+  node = Frozen.of(@read(extent))
+  @cache[extent] = node
+  @cached_bytes += extent.size
+  node
+}
+
+// Children are written before their parent, so a walk down the tree can't go around in circles.
+fn SavedNode.is_well_formed(self, extent: Extent) -> Bool {
+  @cells.is_well_formed()
+    and (@children.is_empty() or @children.size == @cells.count())
+    and @children.all(child => child.at < extent.at)
+}
+
+fn damaged(extent: Extent, problem: Str) -> Damaged {
+  Damaged { reason: "the node at byte {extent.at} {problem}" }
+}
+
+// Writes nodes one after another. `buffer` holds what's still to be written at `buffer_at`.
+pub type Writer { file: io.File, buffer_at: Size, buffer: List<u8> = [] }
+
+pub fn Writer.new(take file: io.File, at: Size) -> Writer { Writer { file, buffer_at: at } }
+
+// Writes the nodes at or beneath `link` that have changed.
+pub fn Writer.write_changes(edit self, take link: Link) -> Extent {
+  match take link {
+    :saved(extent) => extent
+    :changed(node) => {
+      var children = List<Extent>()
+      for child in take node.children { children.push(@write_changes(child)) }
+      @write(SavedNode { cells: take node.cells, children })
+    }
+  }
+}
+
+fn Writer.write(edit self, node: SavedNode) -> Extent {
+  if @buffer.size >= write_buffer_bytes { @flush() }
+
+  start = @buffer.size
+  bytes.encode_to(node, edit @buffer)
+  encoded = @buffer[start..]
+  Extent {
+    at: @buffer_at + start,
+    size: encoded.size,
+    checksum: crc.crc32c(0, encoded),
+    subtree_size: encoded.size + node.children.sum(child => child.subtree_size),
+  }
+}
+
+fn Writer.flush(edit self) {
+  @file.write_at(@buffer_at, @buffer)
+  @buffer_at += @buffer.size
+  @buffer.clear()
+}
+
+// Makes all that was written durable, and returns the offset where it ends.
+pub fn Writer.finish(edit self) -> Size {
+  @flush()
+  @file.sync()
+  @buffer_at
+}

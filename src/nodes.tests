@@ -1,0 +1,47 @@
+import system { FakeDisk }
+
+with Fs, Disk, FileInfo, FileControl = FakeDisk.new()
+
+fn node_with(key: Str, value: [u8], take children: List<Link> = []) -> Node {
+  var node = Node { children }
+  node.cells.insert(0, key, value)
+  node
+}
+
+fn save(take node: Node) -> Extent {
+  var writer = Writer(io.open_to_write("data"), 0)
+  extent = writer.write_changes(:changed(node))
+  expect writer.finish() == io.read("data").size
+  extent
+}
+
+test "a branch and its child read back, even past the write buffer" {
+  leaf = node_with("key", List.filled(each(0, write_buffer_bytes), u8(7)))
+  extent = save(node_with("", "", [:changed(leaf)]))
+  expect extent.subtree_size == io.read("data").size
+
+  var reader = Reader(io.open("data"))
+  [:saved(child)] = reader.read(extent).children else panic("the branch has one child")
+  for _ in 0..2 { expect reader.read_cached(child).value == leaf }
+}
+
+test "a change to any byte of a node is reported, and so is a cut there" {
+  extent = save(node_with("key", "value"))
+  intact = io.read("data")
+  for at in 0..intact.size {
+    var flipped = copy intact
+    flipped[at] ^= 1
+    for contents in [flipped[..], intact[..at]] {
+      io.save("data", contents)
+      expect Reader(io.open("data")).read(extent) fails Damaged { .. }
+    }
+  }
+}
+
+test "a branch that points to itself is malformed" {
+  extent =
+    save(node_with("", "", [:saved(Extent { at: 0, size: 1, checksum: 0, subtree_size: 1 })]))
+  expect Reader(io.open("data")).read(extent) fails Damaged {
+    reason: "the node at byte 0 is malformed",
+  }
+}
