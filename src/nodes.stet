@@ -29,6 +29,16 @@ pub data Node { cells: Cells = Cells {}, children: List<Link> = [] }
 
 pub fn Node.is_leaf(self) -> Bool { @children.is_empty() }
 
+// Brings the node into memory, so that it can be changed.
+pub fn Link.load(edit self, reader: Reader) {
+  if self is :saved(extent) { self = :changed(reader.read(extent)) }
+}
+
+pub fn Link.node(self) -> edit Node {
+  :changed(node) = edit self else panic("a node is loaded before it's changed")
+  node
+}
+
 data SavedNode { cells: Cells, children: List<Extent> }
 SavedNode is Bytes { is_saved = true }
 

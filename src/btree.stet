@@ -1,0 +1,128 @@
+// An ordered map from bytes to bytes, as a copy-on-write B+ tree. Nodes are read when they're
+// needed, and changes stay in memory until they're written.
+import io
+import ./nodes { Extent, Link, Node }
+
+// Nodes have no fixed size on the disk, so keys and values can be of any length.
+const split_weight = 4096
+
+pub type BTree { root: Link, reader: nodes.Reader }
+
+// A tree that has never been written has no root.
+pub fn BTree.new(take file: io.File, root: Extent?) -> BTree {
+  BTree {
+    root: if root is some(extent) { :saved(extent) } else { :changed(Node {}) },
+    reader: nodes.Reader(file),
+  }
+}
+
+// Writes the nodes that have changed, and returns the new root.
+pub fn BTree.write_changes(take self, edit writer: nodes.Writer) -> Extent {
+  writer.write_changes(take @root)
+}
+
+// The child of a branch whose range has `key`. The first child of all has the empty key as its
+// lower bound, so there always is one.
+fn child_index(branch: Node, key: [u8]) -> Int {
+  (index, is_found) = branch.cells.search(key)
+  if is_found { index } else { index - 1 }
+}
+
+pub fn BTree.get(edit self, key: [u8]) -> List<u8>? { get_beneath(@root, edit @reader, key) }
+
+fn get_beneath(link: Link, edit reader: nodes.Reader, key: [u8]) -> List<u8>? {
+  match link {
+    :changed(node) => get_in(node, edit reader, key)
+    :saved(extent) => get_in(reader.read_cached(extent).value, edit reader, key)
+  }
+}
+
+fn get_in(node: Node, edit reader: nodes.Reader, key: [u8]) -> List<u8>? {
+  if not node.is_leaf() {
+    return get_beneath(node.children[child_index(node, key)], edit reader, key)
+  }
+
+  (index, is_found) = node.cells.search(key)
+  if is_found { copy node.cells.value(index) } else { none }
+}
+
+// Visits the keys that start with `prefix` and their values, in order, while `visit` returns true.
+pub fn BTree.scan<E>(edit self, prefix: [u8], visit: fn([u8], [u8]) -> Bool fails E) {
+  _ = scan_beneath(@root, edit @reader, prefix, visit)
+}
+
+// Returns whether the scan should go on to the next node.
+fn scan_beneath<E>(
+  link: Link,
+  edit reader: nodes.Reader,
+  prefix: [u8],
+  visit: fn([u8], [u8]) -> Bool fails E,
+) -> Bool {
+  match link {
+    :changed(node) => scan_in(node, edit reader, prefix, visit)
+    :saved(extent) => scan_in(reader.read_cached(extent).value, edit reader, prefix, visit)
+  }
+}
+
+fn scan_in<E>(
+  node: Node,
+  edit reader: nodes.Reader,
+  prefix: [u8],
+  visit: fn([u8], [u8]) -> Bool fails E,
+) -> Bool {
+  if node.is_leaf() {
+    for index in node.cells.search(prefix).0..node.cells.count() {
+      key = node.cells.key(index)
+      if not key.starts_with(prefix) or not visit(key, node.cells.value(index)) { return false }
+    }
+  } else {
+    // In every branch but the first that a scan enters, the prefix is below all the children.
+    for child in node.children[max(child_index(node, prefix), 0)..] {
+      if not scan_beneath(child, edit reader, prefix, visit) { return false }
+    }
+  }
+
+  true
+}
+
+// Adds the key, or replaces its value.
+pub fn BTree.put(edit self, key: [u8], value: [u8]) {
+  put_beneath(edit @root, @reader, key, value)
+
+  if is_too_large(@root.node()) {
+    var root = Node {}
+    root.cells.insert(0, [], [])
+    root.children.push(replace(edit @root, :changed(Node {})))
+    split_child(edit root, 0)
+    @root = :changed(root)
+  }
+}
+
+fn put_beneath(edit link: Link, reader: nodes.Reader, key: [u8], value: [u8]) {
+  link.load(reader)
+  edit node = link.node()
+  if node.is_leaf() {
+    (index, is_found) = node.cells.search(key)
+    if is_found { node.cells.remove(index) }
+    node.cells.insert(index, key, value)
+  } else {
+    index = child_index(node, key)
+    put_beneath(edit node.children[index], reader, key, value)
+    if is_too_large(node.children[index].node()) { split_child(edit node, index) }
+  }
+}
+
+// Each half gets at least two cells, so that the tree stays shallow however long its keys are.
+fn is_too_large(node: Node) -> Bool {
+  node.cells.weight() > split_weight and node.cells.count() >= 4
+}
+
+fn split_child(edit branch: Node, index: Int) {
+  edit left = branch.children[index].node()
+  middle = left.cells.count() / 2
+  var right = Node { cells: left.cells.split_off(middle) }
+  if not left.is_leaf() { right.children = left.children.split_off(middle) }
+
+  branch.cells.insert(index + 1, right.cells.key(0), [])
+  branch.children.insert(index + 1, :changed(right))
+}
