@@ -5,6 +5,7 @@ import ./nodes { Extent, Link, Node }
 
 // Nodes have no fixed size on the disk, so keys and values can be of any length.
 const split_weight = 4096
+const merge_weight = split_weight / 4
 
 pub type BTree { root: Link, reader: nodes.Reader }
 
@@ -125,4 +126,42 @@ fn split_child(edit branch: Node, index: Int) {
 
   branch.cells.insert(index + 1, right.cells.key(0), [])
   branch.children.insert(index + 1, :changed(right))
+}
+
+// Removes the key, if it's there.
+pub fn BTree.remove(edit self, key: [u8]) {
+  remove_beneath(edit @root, @reader, key)
+  if @root.node().children.size == 1 { @root = @root.node().children.remove(0) }
+}
+
+fn remove_beneath(edit link: Link, reader: nodes.Reader, key: [u8]) {
+  link.load(reader)
+  edit node = link.node()
+  if node.is_leaf() {
+    (index, is_found) = node.cells.search(key)
+    if is_found { node.cells.remove(index) }
+  } else {
+    index = child_index(node, key)
+    remove_beneath(edit node.children[index], reader, key)
+    if is_too_small(node.children[index].node()) {
+      merge_children(edit node, reader, if index == 0 { 0 } else { index - 1 })
+    }
+  }
+}
+
+// A branch keeps at least two children, so a small child always has a neighbor to merge with.
+fn is_too_small(node: Node) -> Bool { node.cells.weight() < merge_weight or node.cells.count() < 2 }
+
+// Joins the child at `index` and the next one, and splits them evenly if that's too large.
+fn merge_children(edit branch: Node, reader: nodes.Reader, index: Int) {
+  branch.children[index].load(reader)
+  branch.children[index + 1].load(reader)
+
+  branch.cells.remove(index + 1)
+  var right = branch.children.remove(index + 1)
+  edit left = branch.children[index].node()
+  left.cells.append(right.node().cells)
+  left.children.append(right.node().children.take())
+
+  if is_too_large(left) { split_child(edit branch, index) }
 }

@@ -4,7 +4,7 @@ import system { FakeDisk }
 with Fs, Disk, FileInfo, FileControl = FakeDisk.new()
 
 type Model = Map<List<u8>, List<u8>>
-type Step = put(u8, List<u8>) | reopen
+type Step = put(u8, List<u8>) | remove(u8) | reopen
 
 fn empty_tree() -> BTree { BTree(io.open_to_write("data"), none) }
 
@@ -41,6 +41,11 @@ fn take_steps(steps: [Step]) {
         tree.put(key_for(number), value)
         model[key_for(number)] = value
       }
+      :remove(number) => {
+        tree.remove(key_for(number))
+        model.swap_remove(key_for(number))
+        expect tree.get(key_for(number)) is none
+      }
       :reopen => tree = reopened(tree)
     }
   }
@@ -66,4 +71,24 @@ test "a scan stops when it's told to" {
   })
 
   expect visits == 20
+}
+
+test "a tree of many levels agrees with a Map as it shrinks" {
+  var rng = random.new(each(1, 2, 3)), numbers = List.filled_by(256, number => u8(number))
+  var steps = numbers.map(number => Step.put(number, [number]))
+  rng.shuffle(edit numbers)
+  for index, number in numbers[..each(100, 230, 256)] {
+    if index % 30 == 0 { steps.push(:reopen) }
+    steps.push(:remove(number))
+  }
+
+  take_steps(steps)
+}
+
+test "removing every key leaves one empty leaf" {
+  var tree = empty_tree()
+  for number in 0..100 { tree.put(key_for(number), "") }
+  tree = reopened(tree)
+  for number in 0..100 { tree.remove(key_for(number)) }
+  expect tree.root == :changed(Node {})
 }
