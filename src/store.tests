@@ -1,0 +1,84 @@
+import system { FakeDisk }
+
+with Fs, Disk, FileInfo, FileControl = FakeDisk.new()
+
+data Refused {}
+
+// Gives two keys, in different leaves, the same value in one change.
+fn set_both(value: Str) {
+  change("store", (edit tree) => for key in ["a", "z"] { tree.put(key, value) })
+}
+
+fn both() -> Text {
+  var tree = snapshot("store")
+  value = tree.get("a") else panic("the key is there")
+  expect tree.get("z") == value
+  value.utf8_lossy()
+}
+
+fn create_filled() {
+  create("store")
+  change("store", (edit tree) => for number in 0..8 { tree.put("m{number}", "-".repeat(1500)) })
+  set_both("old")
+}
+
+test "a snapshot shows earlier changes, and no later ones" {
+  create_filled()
+  var earlier = snapshot("store")
+  set_both("new")
+  expect earlier.get("a") == copy "old".bytes and both() == "new"
+}
+
+test "a change that fails leaves the files alone" {
+  create_filled()
+  before = copy Fs.files
+  expect change("store", (edit tree) => {
+    tree.put("a", "new")
+    if tree.get("a") is not none { fail Refused {} }
+  }) fails Refused {}
+
+  expect Fs.files == before
+}
+
+test "a power cut during a change, and another during recovery, leave a whole change" {
+  create_filled()
+  Fs.garbles_torn_writes = true
+  for value in ["second", "third"] {
+    before = both()
+    var is_confirmed = true
+    Disk.power_loss_after = each(0..10)
+    set_both(value) catch _ { is_confirmed = false }
+    Disk.restart(each(0..3))
+    expect both() == value or (both() == before and not is_confirmed)
+  }
+}
+
+test "a store isn't made over other files, or over one that has lost its head" {
+  create_filled()
+  expect create("store") fails Problem.not_empty
+  io.remove("store/head")
+  expect create("store") fails Problem.not_empty
+  expect snapshot("store") fails Problem.no_store
+  expect change("elsewhere", (edit _) => {}) fails Problem.no_store
+}
+
+test "a damaged head is reported, and isn't taken for an older one" {
+  create_filled()
+  intact = io.read("store/head")
+  for at in 0..intact.size {
+    var flipped = copy intact
+    flipped[at] ^= 1
+    for contents in [flipped[..], intact[..at]] {
+      io.save("store/head", contents)
+      expect snapshot("store") fails Damaged { .. }
+    }
+  }
+}
+
+test "a data file that's cut short or missing is reported" {
+  create_filled()
+  io.open_to_write("store/data.1").resize(100)
+  expect set_both("new") fails Damaged { reason: "data.1 is cut short" }
+  io.remove("store/data.1")
+  expect snapshot("store") fails Damaged { reason: "data.1 is missing" }
+}
