@@ -1,0 +1,77 @@
+// How entries are laid out in the B-tree.
+//
+//     c, parent, name   id, kind             the index, which finds a child by parent and name
+//     e, id             kind, parent, name   the entry itself
+//     n                 the next id
+//
+// No key or value has a path in it, which is why moving a folder doesn't touch what's beneath it.
+import bytes { Bytes }
+import ./btree { BTree }
+import ./entries { Entry, Id, Kind, Name, root }
+import ./nodes { Damaged }
+
+data SavedChild { id: Id, kind: Kind }
+data SavedEntry { kind: Kind, parent: Id, name: Name }
+SavedChild is Bytes { is_saved = true }
+SavedEntry is Bytes { is_saved = true }
+
+const next_id_key = "n"
+const id_key_size = 9
+
+// Ids are big-endian, so that new entries are next to each other.
+fn id_key(tag: u8, id: Id) -> [u8; id_key_size] {
+  var key = [tag; id_key_size]
+  key.store_be64(1, u64(id))
+  key
+}
+
+fn child_key(parent: Id, name: Str) -> List<u8> { concat([id_key('c', parent), name]) }
+
+fn unreadable(what: Str) -> Damaged { Damaged { reason: "{what} can't be decoded" } }
+
+fn decode_child(parent: Id, name: Name, value: [u8]) -> Entry {
+  saved = bytes.try_decode<SavedChild>(value) else fail unreadable("a child of @{parent}")
+  Entry { id: saved.id, kind: saved.kind, parent, name }
+}
+
+pub fn entry(edit db: BTree, id: Id) -> Entry? {
+  value = try db.get(id_key('e', id))
+  saved = bytes.try_decode<SavedEntry>(value) else fail unreadable("@{id}")
+  Entry { id, kind: saved.kind, parent: saved.parent, name: saved.name }
+}
+
+pub fn child(edit db: BTree, parent: Id, name: Name) -> Entry? {
+  decode_child(parent, name, try db.get(child_key(parent, name)))
+}
+
+// Returns the entries in a folder, in the order of their names' bytes.
+pub fn children(edit db: BTree, parent: Id) -> List<Entry> {
+  var found = List<Entry>()
+  db.scan(id_key('c', parent), (key, value) => {
+    name = name_in(key) else fail unreadable("a name in @{parent}")
+    found.push(decode_child(parent, name, value))
+    true
+  })
+
+  found
+}
+
+fn name_in(key: [u8]) -> Name? { Name.of(try key[id_key_size..].utf8()) }
+
+pub fn add(edit db: BTree, new: Entry) {
+  Entry { id, kind, parent, name } = new
+  db.put(id_key('e', id), bytes.encode(SavedEntry { kind, parent, name }))
+  db.put(child_key(parent, name), bytes.encode(SavedChild { id, kind }))
+}
+
+// Every id below this one has been given out, though its entry may have been deleted since.
+pub fn next_id(edit db: BTree) -> Id {
+  value = db.get(next_id_key) else return root + 1
+  bytes.try_decode<Id>(value) else fail unreadable("the next id")
+}
+
+pub fn allocate_id(edit db: BTree) -> Id {
+  id = next_id(edit db)
+  db.put(next_id_key, bytes.encode(id + 1))
+  id
+}
