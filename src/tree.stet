@@ -1,0 +1,71 @@
+// The operations on the tree of folders and files.
+import ./btree { BTree }
+import ./entries { Address, Entry, Id, Kind, Name, root }
+import ./nodes { Damaged }
+import ./records
+
+pub type Refusal = missing(Address) | not_folder(Address) | name_taken(Name) | unnamed
+
+pub fn Refusal.message(self) -> Text {
+  match self {
+    :missing(address) => "{address} doesn't exist"
+    :not_folder(address) => "{address} isn't a folder"
+    :name_taken(name) => "the folder already has an entry named {name}"
+    :unnamed => "the path has to end with the new entry's name"
+  }
+}
+
+// What an address leads to, which unlike an Entry may be the root.
+pub data Target { id: Id, kind: Kind }
+
+// Follows an address, one name at a time.
+pub fn resolve(edit db: BTree, address: Address) -> Target {
+  var target = Target { id: root, kind: :folder }
+  if address.start != root {
+    start = records.entry(edit db, address.start) else fail Refusal.missing(address)
+    target = Target { id: start.id, kind: start.kind }
+  }
+
+  for name in address.names {
+    child = records.child(edit db, target.id, name) else fail Refusal.missing(address)
+    target = Target { id: child.id, kind: child.kind }
+  }
+
+  target
+}
+
+pub fn resolve_folder(edit db: BTree, address: Address) -> Id {
+  target = resolve(edit db, address)
+  if target.kind is not :folder { fail Refusal.not_folder(address) }
+  target.id
+}
+
+// Returns the entry with this id, then its parent, and so on up to a child of the root.
+fn lineage(edit db: BTree, id: Id) -> List<Entry> {
+  ids_given = records.next_id(edit db)
+  var found = List<Entry>(), next = id
+  while next != root {
+    if found.size >= ids_given { fail Damaged { reason: "@{next} is inside itself" } }
+    entry = records.entry(edit db, next) else fail Damaged { reason: "@{next} has no record" }
+    next = entry.parent
+    found.push(entry)
+  }
+
+  found
+}
+
+pub fn path_of(edit db: BTree, id: Id) -> Text {
+  "{Address { names: lineage(edit db, id).reversed().map(entry => entry.name) }}"
+}
+
+// Adds an empty folder or a file at this address, and returns its id.
+pub fn create(edit db: BTree, address: Address, kind: Kind) -> Id {
+  var folder = copy address
+  name = folder.names.pop() else fail Refusal.unnamed
+  parent = resolve_folder(edit db, folder)
+  if records.child(edit db, parent, name) is not none { fail Refusal.name_taken(name) }
+
+  id = records.allocate_id(edit db)
+  records.add(edit db, Entry { id, kind, parent, name })
+  id
+}
