@@ -2,45 +2,78 @@
 import cli
 import io
 import system
-import ./entries { Address, Id, Kind }
+import ./entries { Address, Id, Kind, Name }
 import ./nodes { Damaged }
+import ./records
 import ./store
 import ./tree
+import ./walk { Walk }
 
 // Keeps a tree of folders and files in the folder STORE. Refer to an entry by its path (/a/b), by
 // its id (@7) or by a path from an id (@7/b).
 data Options { store: cli.File, command: Command }
 
 type Command =
-  | init                   // make an empty store
-  | mkdir(path: Address)   // add a folder, and print its id
-  | create(path: Address)  // add a file, and print its id
-  | find(entry: Address)   // print an entry's id, kind and path
+  | init                                 // make an empty store
+  | mkdir(path: Address)                 // add a folder, and print its id
+  | create(path: Address)                // add a file, and print its id
+  | find(entry: Address)                 // print an entry's id, kind and path
+  | list(folder: Address, Listing)       // print the entries in a folder, as find does
+  | search(folder: Address, name: Name)  // print every entry beneath a folder that has this name
+
+data Listing {
+  recursive: Bool,  // print everything beneath the folder
+}
 
 Options is cli.Cli { store as "STORE", command as "COMMAND" }
+Listing is cli.Cli { recursive as "-r --recursive" }
 
 const exit_refused: u8 = 1
 const exit_failed: u8 = 3
 
-fn create(folder: Path, path: Address, kind: Kind) {
-  id = store.change(folder, (edit db) => tree.create(edit db, path, kind))
+fn create(store_path: Path, path: Address, kind: Kind) {
+  id = store.change(store_path, (edit db) => tree.create(edit db, path, kind))
   Console.print("@{id}")
 }
 
 fn print_entry(id: Id, kind: Kind, path: Str) { Console.print("@{id}\t{kind.name}\t{path}") }
 
-fn find(folder: Path, address: Address) {
-  var db = store.snapshot(folder)
+fn find(store_path: Path, address: Address) {
+  var db = store.snapshot(store_path)
   target = tree.resolve(edit db, address)
   print_entry(target.id, target.kind, tree.path_of(edit db, target.id))
 }
 
-fn run(folder: Path, command: Command) {
+fn list_children(store_path: Path, address: Address) {
+  var db = store.snapshot(store_path)
+  folder = tree.resolve_folder(edit db, address)
+  prefix = tree.path_of(edit db, folder).trim_suffix("/")
+  for entry in records.children(edit db, folder) {
+    print_entry(entry.id, entry.kind, "{prefix}/{entry.name}")
+  }
+}
+
+fn list_subtree(store_path: Path, address: Address, only_name: Name?) {
+  var db = store.snapshot(store_path)
+  folder = tree.resolve_folder(edit db, address)
+  prefix = tree.path_of(edit db, folder).trim_suffix("/")
+  var walk = Walk(edit db, folder)
+  while walk.next(edit db) is some(entry) {
+    if only_name is none or only_name == entry.name {
+      print_entry(entry.id, entry.kind, "{prefix}{walk.path}")
+    }
+  }
+}
+
+fn run(store_path: Path, command: Command) {
   match command {
-    :init => store.create(folder)
-    :mkdir(path) => create(folder, path, :folder)
-    :create(path) => create(folder, path, :file)
-    :find(entry) => find(folder, entry)
+    :init => store.create(store_path)
+    :mkdir(path) => create(store_path, path, :folder)
+    :create(path) => create(store_path, path, :file)
+    :find(entry) => find(store_path, entry)
+    :list(folder, listing) if listing.recursive => list_subtree(store_path, folder, none)
+    :list(folder, _) => list_children(store_path, folder)
+    :search(folder, name) => list_subtree(store_path, folder, name)
   }
 }
 

@@ -53,6 +53,26 @@ test "an entry needs a folder to go in, and a name that's free" with scenarios {
   })
 }
 
+test "a folder is listed in the order of its names, with or without what's beneath" with scenarios {
+  with_sample(() => {
+    _ = output_of("create /a/a")
+    expect output_of("list /") == "@1\tfolder\t/a\n@4\tfolder\t/c\n"
+    expect output_of("list @1") == "@5\tfile\t/a/a\n@2\tfolder\t/a/b\n"
+    expect output_of("list -r /a") == "@5\tfile\t/a/a\n@2\tfolder\t/a/b\n@3\tfile\t/a/b/f\n"
+    expect output_of("list /c") == ""
+    expect_refusal("list /a/a", "/a/a isn't a folder")
+  })
+}
+
+test "a search finds a name at every depth beneath a folder" with scenarios {
+  with_sample(() => {
+    _ = output_of("mkdir /c/f")
+    expect output_of("search / f") == "@3\tfile\t/a/b/f\n@5\tfolder\t/c/f\n"
+    expect output_of("search /a f") == "@3\tfile\t/a/b/f\n"
+    expect output_of("search /a a") == ""
+  })
+}
+
 test "a bad command line exits with 2, and a damaged store with 3" with scenarios {
   with_sample(() => {
     expect run_command("s mkdir a").exit_code == 2
