@@ -14,19 +14,26 @@ import ./walk { Walk }
 data Options { store: cli.File, command: Command }
 
 type Command =
-  | init                                 // make an empty store
-  | mkdir(path: Address)                 // add a folder, and print its id
-  | create(path: Address)                // add a file, and print its id
-  | find(entry: Address)                 // print an entry's id, kind and path
-  | list(folder: Address, Listing)       // print the entries in a folder, as find does
+  | init  // make an empty store
+  | mkdir(path: Address)  // add a folder, and print its id
+  | create(path: Address)  // add a file, and print its id
+  | find(entry: Address)  // print an entry's id, kind and path
+  | list(folder: Address, Listing)  // print the entries in a folder, as find does
   | search(folder: Address, name: Name)  // print every entry beneath a folder that has this name
+  | rename(entry: Address, name: Name)  // give an entry another name in its folder
+  | move(entry: Address, folder: Address, Moving)  // move an entry and all beneath it into a folder
 
 data Listing {
   recursive: Bool,  // print everything beneath the folder
 }
 
+data Moving {
+  name: Name?,  // rename the entry in the same step
+}
+
 Options is cli.Cli { store as "STORE", command as "COMMAND" }
 Listing is cli.Cli { recursive as "-r --recursive" }
+Moving is cli.Cli { name as "--as NAME" }
 
 const exit_refused: u8 = 1
 const exit_failed: u8 = 3
@@ -74,6 +81,10 @@ fn run(store_path: Path, command: Command) {
     :list(folder, listing) if listing.recursive => list_subtree(store_path, folder, none)
     :list(folder, _) => list_children(store_path, folder)
     :search(folder, name) => list_subtree(store_path, folder, name)
+    :rename(entry, name) => store.change(store_path, (edit db) => tree.rename(edit db, entry, name))
+    :move(entry, folder, moving) => {
+      store.change(store_path, (edit db) => tree.move(edit db, entry, folder, moving.name))
+    }
   }
 }
 

@@ -73,6 +73,41 @@ test "a search finds a name at every depth beneath a folder" with scenarios {
   })
 }
 
+test "a moved subtree keeps its ids, and is only at its new path" with scenarios {
+  with_sample(() => {
+    expect output_of("move /a /c") == ""
+    expect output_of("list -r /c") == "@1\tfolder\t/c/a\n@2\tfolder\t/c/a/b\n@3\tfile\t/c/a/b/f\n"
+    for path in ["/a", "/a/b", "/a/b/f"] { expect_refusal("find {path}", "{path} doesn't exist") }
+
+    expect output_of("move @2 / --as d") == "" and output_of("rename /d/f g") == ""
+    expect output_of("find @3") == "@3\tfile\t/d/g\n"
+  })
+}
+
+test "a move into itself, or onto a sibling's name, is refused" with scenarios {
+  with_sample(() => {
+    for command in ["move /a /a", "move /a /a/b", "move @1 @2 --as x"] {
+      expect_refusal(command, "a folder can't be moved inside itself")
+    }
+
+    for command in ["move /a/b / --as c", "rename /a c"] {
+      expect_refusal(command, "the folder already has an entry named c")
+    }
+
+    expect_refusal("move /c /a/b/f", "/a/b/f isn't a folder")
+    expect_refusal("move /c /x", "/x doesn't exist")
+    expect_refusal("move / /c", "the root can't be moved, renamed or deleted")
+    expect run_command("s rename /a x/y").exit_code == 2
+  })
+}
+
+test "a move to where the entry already is succeeds" with scenarios {
+  with_sample(() => {
+    before = output_of("list -r /")
+    expect output_of(each("move /a/b /a", "rename /a a")) == "" and output_of("list -r /") == before
+  })
+}
+
 test "a bad command line exits with 2, and a damaged store with 3" with scenarios {
   with_sample(() => {
     expect run_command("s mkdir a").exit_code == 2
@@ -92,6 +127,16 @@ test "whatever fails, a store is made whole or not at all" with scenarios {
 
 test "whatever fails, an entry is created whole or not at all" with scenarios {
   with_sample(() => check_all_or_nothing("s mkdir /c/d", reads: ["s find /c/d", "s find @5"]))
+}
+
+test "whatever fails, a move is made whole or not at all" with scenarios {
+  command = each("s move /a /c --as d", "s move @1 /c", "s rename /a z")
+  with_sample(() => check_all_or_nothing(command, reads: ["s list -r /", "s find @3"]))
+}
+
+test "two moves at once can't make a cycle or share a name" with scenarios {
+  second = each("s move @4 @2", "s move @3 @4 --as a")
+  with_sample(() => check_concurrent("s move @1 @4", second, reads: ["s list -r /"]))
 }
 
 test "two commands at once act as if one ran after the other" with scenarios {

@@ -64,6 +64,11 @@ pub fn add(edit db: BTree, new: Entry) {
   db.put(child_key(parent, name), bytes.encode(SavedChild { id, kind }))
 }
 
+pub fn remove(edit db: BTree, gone: Entry) {
+  db.remove(id_key('e', gone.id))
+  db.remove(child_key(gone.parent, gone.name))
+}
+
 // Every id below this one has been given out, though its entry may have been deleted since.
 pub fn next_id(edit db: BTree) -> Id {
   value = db.get(next_id_key) else return root + 1

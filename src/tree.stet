@@ -1,10 +1,17 @@
 // The operations on the tree of folders and files.
 import ./btree { BTree }
 import ./entries { Address, Entry, Id, Kind, Name, root }
+import ./moves { Destination }
 import ./nodes { Damaged }
 import ./records
 
-pub type Refusal = missing(Address) | not_folder(Address) | name_taken(Name) | unnamed
+pub type Refusal =
+  | missing(Address)
+  | not_folder(Address)
+  | name_taken(Name)
+  | unnamed
+  | inside_itself
+  | is_root
 
 pub fn Refusal.message(self) -> Text {
   match self {
@@ -12,6 +19,8 @@ pub fn Refusal.message(self) -> Text {
     :not_folder(address) => "{address} isn't a folder"
     :name_taken(name) => "the folder already has an entry named {name}"
     :unnamed => "the path has to end with the new entry's name"
+    :inside_itself => "a folder can't be moved inside itself"
+    :is_root => "the root can't be moved, renamed or deleted"
   }
 }
 
@@ -40,13 +49,24 @@ pub fn resolve_folder(edit db: BTree, address: Address) -> Id {
   target.id
 }
 
+fn resolve_entry(edit db: BTree, address: Address) -> Entry {
+  id = resolve(edit db, address).id
+  if id == root { fail Refusal.is_root }
+  existing_entry(edit db, id)
+}
+
+// For an id that the store itself refers to.
+fn existing_entry(edit db: BTree, id: Id) -> Entry {
+  records.entry(edit db, id) else fail Damaged { reason: "@{id} has no record" }
+}
+
 // Returns the entry with this id, then its parent, and so on up to a child of the root.
 fn lineage(edit db: BTree, id: Id) -> List<Entry> {
   ids_given = records.next_id(edit db)
   var found = List<Entry>(), next = id
   while next != root {
     if found.size >= ids_given { fail Damaged { reason: "@{next} is inside itself" } }
-    entry = records.entry(edit db, next) else fail Damaged { reason: "@{next} has no record" }
+    entry = existing_entry(edit db, next)
     next = entry.parent
     found.push(entry)
   }
@@ -68,4 +88,28 @@ pub fn create(edit db: BTree, address: Address, kind: Kind) -> Id {
   id = records.allocate_id(edit db)
   records.add(edit db, Entry { id, kind, parent, name })
   id
+}
+
+// Moves an entry, and so all that's beneath it, into a folder. It keeps its name if none is given.
+pub fn move(edit db: BTree, source: Address, folder: Address, name: Name?) {
+  entry = resolve_entry(edit db, source)
+  relocate(edit db, entry, resolve_folder(edit db, folder), name else entry.name)
+}
+
+pub fn rename(edit db: BTree, source: Address, name: Name) {
+  entry = resolve_entry(edit db, source)
+  relocate(edit db, entry, entry.parent, name)
+}
+
+fn relocate(edit db: BTree, entry: Entry, folder: Id, name: Name) {
+  occupant = records.child(edit db, folder, name)?.id
+  to = Destination { lineage: lineage(edit db, folder), name, occupant }
+  match moves.obstacle(entry, to) {
+    some(:inside_itself) => fail Refusal.inside_itself
+    some(:name_taken) => fail Refusal.name_taken(name)
+    none => {}
+  }
+
+  records.remove(edit db, entry)
+  records.add(edit db, moves.moved(entry, to))
 }
