@@ -22,6 +22,7 @@ type Command =
   | search(folder: Address, name: Name)  // print every entry beneath a folder that has this name
   | rename(entry: Address, name: Name)  // give an entry another name in its folder
   | move(entry: Address, folder: Address, Moving)  // move an entry and all beneath it into a folder
+  | delete(entry: Address, Deleting)  // delete a file or an empty folder
 
 data Listing {
   recursive: Bool,  // print everything beneath the folder
@@ -31,9 +32,14 @@ data Moving {
   name: Name?,  // rename the entry in the same step
 }
 
+data Deleting {
+  recursive: Bool,  // delete everything beneath the folder too
+}
+
 Options is cli.Cli { store as "STORE", command as "COMMAND" }
 Listing is cli.Cli { recursive as "-r --recursive" }
 Moving is cli.Cli { name as "--as NAME" }
+Deleting is cli.Cli { recursive as "-r --recursive" }
 
 const exit_refused: u8 = 1
 const exit_failed: u8 = 3
@@ -84,6 +90,9 @@ fn run(store_path: Path, command: Command) {
     :rename(entry, name) => store.change(store_path, (edit db) => tree.rename(edit db, entry, name))
     :move(entry, folder, moving) => {
       store.change(store_path, (edit db) => tree.move(edit db, entry, folder, moving.name))
+    }
+    :delete(entry, deleting) => {
+      store.change(store_path, (edit db) => tree.delete(edit db, entry, deleting.recursive))
     }
   }
 }

@@ -108,6 +108,17 @@ test "a move to where the entry already is succeeds" with scenarios {
   })
 }
 
+test "a folder that isn't empty is only deleted with -r, and its ids aren't reused" with scenarios {
+  with_sample(() => {
+    expect_refusal("delete /a", "/a isn't empty (-r deletes what's in it too)")
+    expect_refusal("delete -r /", "the root can't be moved, renamed or deleted")
+    expect output_of("delete /c") == "" and output_of("delete -r /a") == ""
+    expect output_of("list -r /") == ""
+    expect_refusal("find @3", "@3 doesn't exist")
+    expect output_of("mkdir /a") == "@5\n"
+  })
+}
+
 test "a bad command line exits with 2, and a damaged store with 3" with scenarios {
   with_sample(() => {
     expect run_command("s mkdir a").exit_code == 2
@@ -132,6 +143,10 @@ test "whatever fails, an entry is created whole or not at all" with scenarios {
 test "whatever fails, a move is made whole or not at all" with scenarios {
   command = each("s move /a /c --as d", "s move @1 /c", "s rename /a z")
   with_sample(() => check_all_or_nothing(command, reads: ["s list -r /", "s find @3"]))
+}
+
+test "whatever fails, a subtree is deleted whole or not at all" with scenarios {
+  with_sample(() => check_all_or_nothing("s delete -r /a", reads: ["s list -r /", "s find @3"]))
 }
 
 test "two moves at once can't make a cycle or share a name" with scenarios {

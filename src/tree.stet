@@ -4,6 +4,7 @@ import ./entries { Address, Entry, Id, Kind, Name, root }
 import ./moves { Destination }
 import ./nodes { Damaged }
 import ./records
+import ./walk { Walk }
 
 pub type Refusal =
   | missing(Address)
@@ -12,6 +13,7 @@ pub type Refusal =
   | unnamed
   | inside_itself
   | is_root
+  | not_empty(Address)
 
 pub fn Refusal.message(self) -> Text {
   match self {
@@ -21,6 +23,7 @@ pub fn Refusal.message(self) -> Text {
     :unnamed => "the path has to end with the new entry's name"
     :inside_itself => "a folder can't be moved inside itself"
     :is_root => "the root can't be moved, renamed or deleted"
+    :not_empty(address) => "{address} isn't empty (-r deletes what's in it too)"
   }
 }
 
@@ -112,4 +115,15 @@ fn relocate(edit db: BTree, entry: Entry, folder: Id, name: Name) {
 
   records.remove(edit db, entry)
   records.add(edit db, moves.moved(entry, to))
+}
+
+pub fn delete(edit db: BTree, address: Address, is_recursive: Bool) {
+  entry = resolve_entry(edit db, address)
+  var walk = Walk(edit db, entry.id)
+  while walk.next(edit db) is some(descendant) {
+    if not is_recursive { fail Refusal.not_empty(address) }
+    records.remove(edit db, descendant)
+  }
+
+  records.remove(edit db, entry)
 }
