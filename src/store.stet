@@ -103,6 +103,12 @@ fn commit(folder: Path, head: Head, take tree: BTree) {
 
   var writer = nodes.Writer(file, head.end.round_up(block_size))
   root = tree.write_changes(edit writer)
-  end = writer.finish()
-  save_head(folder, Head { ..head, root, end })
+  written_end = writer.finish()
+
+  // The head is saved even if nothing changed, since the run that wrote it may not have synced it.
+  save_head(folder, Head {
+    ..head,
+    root,
+    end: if root == head.root { head.end } else { written_end },
+  })
 }

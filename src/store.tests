@@ -29,6 +29,12 @@ test "a snapshot shows earlier changes, and no later ones" {
   expect earlier.get("a") == copy "old".bytes and both() == "new"
 }
 
+test "a change that does nothing leaves the store readable" {
+  create_filled()
+  change("store", (edit _) => {})
+  expect both() == "old"
+}
+
 test "a change that fails leaves the files alone" {
   create_filled()
   before = copy Fs.files
