@@ -2,6 +2,8 @@
 import cli
 import io
 import system
+import ./batch
+import ./commands { Command }
 import ./entries { Address, Id, Kind, Name }
 import ./nodes { Damaged }
 import ./records
@@ -13,40 +15,21 @@ import ./walk { Walk }
 // its id (@7) or by a path from an id (@7/b).
 data Options { store: cli.File, command: Command }
 
-type Command =
-  | init  // make an empty store
-  | mkdir(path: Address)  // add a folder, and print its id
-  | create(path: Address)  // add a file, and print its id
-  | find(entry: Address)  // print an entry's id, kind and path
-  | list(folder: Address, Listing)  // print the entries in a folder, as find does
-  | search(folder: Address, name: Name)  // print every entry beneath a folder that has this name
-  | rename(entry: Address, name: Name)  // give an entry another name in its folder
-  | move(entry: Address, folder: Address, Moving)  // move an entry and all beneath it into a folder
-  | delete(entry: Address, Deleting)  // delete a file or an empty folder
-
-data Listing {
-  recursive: Bool,  // print everything beneath the folder
-}
-
-data Moving {
-  name: Name?,  // rename the entry in the same step
-}
-
-data Deleting {
-  recursive: Bool,  // delete everything beneath the folder too
-}
-
 Options is cli.Cli { store as "STORE", command as "COMMAND" }
-Listing is cli.Cli { recursive as "-r --recursive" }
-Moving is cli.Cli { name as "--as NAME" }
-Deleting is cli.Cli { recursive as "-r --recursive" }
 
 const exit_refused: u8 = 1
 const exit_failed: u8 = 3
 
-fn create(store_path: Path, path: Address, kind: Kind) {
-  id = store.change(store_path, (edit db) => tree.create(edit db, path, kind))
-  Console.print("@{id}")
+// Ids are only printed once their entries have been committed.
+fn make_change(store_path: Path, command: Command) {
+  created = store.change(store_path, (edit db) => commands.apply(edit db, command))
+  if created is some(id) { Console.print("@{id}") }
+}
+
+fn run_batch(store_path: Path) {
+  script = io.read_stdin()  // This comes first, so that a slow pipe doesn't hold up other writers.
+  created = store.change(store_path, (edit db) => batch.apply(edit db, script))
+  for id in created { Console.print("@{id}") }
 }
 
 fn print_entry(id: Id, kind: Kind, path: Str) { Console.print("@{id}\t{kind.name}\t{path}") }
@@ -81,19 +64,14 @@ fn list_subtree(store_path: Path, address: Address, only_name: Name?) {
 fn run(store_path: Path, command: Command) {
   match command {
     :init => store.create(store_path)
-    :mkdir(path) => create(store_path, path, :folder)
-    :create(path) => create(store_path, path, :file)
     :find(entry) => find(store_path, entry)
     :list(folder, listing) if listing.recursive => list_subtree(store_path, folder, none)
     :list(folder, _) => list_children(store_path, folder)
     :search(folder, name) => list_subtree(store_path, folder, name)
-    :rename(entry, name) => store.change(store_path, (edit db) => tree.rename(edit db, entry, name))
-    :move(entry, folder, moving) => {
-      store.change(store_path, (edit db) => tree.move(edit db, entry, folder, moving.name))
+    :mkdir(_) | :create(_) | :rename(_, _) | :move(_, _, _) | :delete(_, _) => {
+      make_change(store_path, command)
     }
-    :delete(entry, deleting) => {
-      store.change(store_path, (edit db) => tree.delete(edit db, entry, deleting.recursive))
-    }
+    :batch => run_batch(store_path)
   }
 }
 
@@ -106,6 +84,7 @@ fn main() -> u8 {
   run(options.store.path(), options.command) catch e {
     return match e {
       tree.Refusal(refusal) => report(exit_refused, refusal.message())
+      batch.BadLine(line) => report(exit_refused, "line {line.number}: {line.reason}")
       store.Problem(problem) => report(exit_refused, "{options.store.text()}: {problem.message}")
       Damaged(damage) => report(exit_failed, "the store is damaged: {damage.reason}")
       io.Error(error) => report(exit_failed, "{error}")

@@ -2,8 +2,8 @@
 import server/scenarios { CommandResult, check_all_or_nothing, check_concurrent, run_command }
 
 // Runs a command that has to succeed on the store named s, and returns what it prints.
-fn output_of(command: Str) -> Text {
-  outcome = run_command("s {command}")
+fn output_of(command: Str, input: Str = "") -> Text {
+  outcome = run_command("s {command}", input: input)
   expect outcome.exit_code == 0 and outcome.stderr == ""
   outcome.stdout
 }
@@ -23,9 +23,9 @@ fn store_files() -> List<List<u8>?> {
   ["s/head", "s/data.1"].map(path => scenarios.read_file_bytes(path))
 }
 
-fn expect_refusal(command: Str, message: Str) {
+fn expect_refusal(command: Str, message: Str, input: [u8] = []) {
   before = store_files()
-  expect run_command("s {command}")
+  expect run_command("s {command}", input: input)
     == CommandResult { exit_code: 1, stderr: "subtree: {message}\n" }
   expect store_files() == before
 }
@@ -119,6 +119,33 @@ test "a folder that isn't empty is only deleted with -r, and its ids aren't reus
   })
 }
 
+const swap_names = "rename /a spare\nrename /c a\nrename /spare c\n"
+
+test "a batch makes its changes in order, and prints the new ids" with scenarios {
+  with_sample(() => {
+    script = "# Swap them.\n{swap_names}\nmkdir '/a/my work'\r\ncreate @5/g\ndelete -r /c/b\n"
+    expect output_of("batch", script) == "@5\n@6\n" and output_of("batch", "") == ""
+    expect output_of("list -r /")
+      == "@4\tfolder\t/a\n@5\tfolder\t/a/my work\n@6\tfile\t/a/my work/g\n@1\tfolder\t/c\n"
+  })
+}
+
+test "one bad line refuses the whole batch" with scenarios {
+  with_sample(() => {
+    for (line, reason) in [
+      ("move /c /c/d\n", "a folder can't be moved inside itself"),
+      ("list /\n", "a batch takes only mkdir, create, rename, move and delete"),
+      ("frob /a\n", "unknown command frob"),
+      ("mkdir '/x\n", "it has an open quote, or ends with a backslash"),
+      ("delete -r /a", "it has no newline, so it may have been cut short"),
+    ] {
+      expect_refusal("batch", "line 2: {reason}", "mkdir /c/d\n{line}")
+    }
+
+    expect_refusal("batch", "line 1: it isn't UTF-8", [0xff, '\n'])
+  })
+}
+
 test "a bad command line exits with 2, and a damaged store with 3" with scenarios {
   with_sample(() => {
     expect run_command("s mkdir a").exit_code == 2
@@ -147,6 +174,11 @@ test "whatever fails, a move is made whole or not at all" with scenarios {
 
 test "whatever fails, a subtree is deleted whole or not at all" with scenarios {
   with_sample(() => check_all_or_nothing("s delete -r /a", reads: ["s list -r /", "s find @3"]))
+}
+
+test "whatever fails, a batch is made whole or not at all" with scenarios {
+  script = "{swap_names}delete /c/b/f\n"
+  with_sample(() => check_all_or_nothing("s batch", input: script, reads: ["s list -r /"]))
 }
 
 test "two moves at once can't make a cycle or share a name" with scenarios {

@@ -1,0 +1,51 @@
+// Many changes in one commit. Each line is a command, with its words quoted as in a shell.
+import cli
+import shlex
+import ./btree { BTree }
+import ./commands { Command }
+import ./entries { Id }
+import ./tree
+
+pub data BadLine { number: Int, reason: Text }
+data Unparsable { reason: Text }
+
+// Returns none for a line that's blank, or only has a comment.
+fn parse(line: [u8]) -> Command? {
+  text = (line.strip_suffix("\r") else line).utf8()
+    else fail Unparsable { reason: "it isn't UTF-8" }
+  words = shlex.split(text, skip_comments: true)
+    else fail Unparsable { reason: "it has an open quote, or ends with a backslash" }
+  if words.is_empty() { return none }
+
+  command = cli.parse<Command>("batch", words.map(word => word[..])) catch e {
+    fail Unparsable { reason: "{e}" }
+  }
+
+  if not command.is_change() {
+    fail Unparsable { reason: "a batch takes only mkdir, create, rename, move and delete" }
+  }
+
+  command
+}
+
+// Makes each line's change in turn, and returns the ids of the entries that were created.
+pub fn apply(edit db: BTree, script: [u8]) -> List<Id> {
+  var created = List<Id>(), rest = script, number = 0
+  while not rest.is_empty() {
+    number += 1
+
+    // If the script's writer died, what's left of `delete -r /a/b` could be `delete -r /a`.
+    (line, some(following)) = rest.cut('\n')
+      else fail BadLine { number, reason: "it has no newline, so it may have been cut short" }
+    rest = following
+
+    command = parse(line) catch e { fail BadLine { number, reason: e.reason } }
+    id = commands.apply(edit db, command else continue) catch tree.Refusal(refusal) {
+      fail BadLine { number, reason: refusal.message() }
+    }
+
+    if id is some(new) { created.push(new) }
+  }
+
+  created
+}

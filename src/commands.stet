@@ -1,0 +1,52 @@
+// The commands, which have the same form on the command line and on a line of a batch.
+import cli
+import ./btree { BTree }
+import ./entries { Address, Id, Name }
+import ./tree
+
+pub type Command =
+  | init  // make an empty store
+  | mkdir(path: Address)  // add a folder, and print its id
+  | create(path: Address)  // add a file, and print its id
+  | find(entry: Address)  // print an entry's id, kind and path
+  | list(folder: Address, Listing)  // print the entries in a folder, as find does
+  | search(folder: Address, name: Name)  // print every entry beneath a folder that has this name
+  | rename(entry: Address, name: Name)  // give an entry another name in its folder
+  | move(entry: Address, folder: Address, Moving)  // move an entry and all beneath it into a folder
+  | delete(entry: Address, Deleting)  // delete a file or an empty folder
+  | batch  // make the changes on standard input, one to a line, all or nothing
+
+pub data Listing {
+  recursive: Bool,  // print everything beneath the folder
+}
+
+pub data Moving {
+  name: Name?,  // rename the entry in the same step
+}
+
+pub data Deleting {
+  recursive: Bool,  // delete everything beneath the folder too
+}
+
+pub Command is cli.Cli
+Listing is cli.Cli { recursive as "-r --recursive" }
+Moving is cli.Cli { name as "--as NAME" }
+Deleting is cli.Cli { recursive as "-r --recursive" }
+
+// Makes a command's change to the tree, and returns the id of the entry that it created, if any.
+pub fn apply(edit db: BTree, command: Command) -> Id? {
+  match command {
+    :mkdir(path) => return tree.create(edit db, path, :folder)
+    :create(path) => return tree.create(edit db, path, :file)
+    :rename(entry, name) => tree.rename(edit db, entry, name)
+    :move(entry, folder, moving) => tree.move(edit db, entry, folder, moving.name)
+    :delete(entry, deleting) => tree.delete(edit db, entry, deleting.recursive)
+    else => panic("only a change is applied")
+  }
+
+  none
+}
+
+pub fn Command.is_change(self) -> Bool {
+  self is :mkdir(_) | :create(_) | :rename(_, _) | :move(_, _, _) | :delete(_, _)
+}
