@@ -3,7 +3,7 @@ import cli
 import shlex
 import ./btree { BTree }
 import ./commands { Command }
-import ./entries { Id }
+import ./entries { Address, Id }
 import ./tree
 
 pub data BadLine { number: Int, reason: Text }
@@ -16,6 +16,7 @@ fn parse(line: [u8]) -> Command? {
   words = shlex.split(text, skip_comments: true)
     else fail Unparsable { reason: "it has an open quote, or ends with a backslash" }
   if words.is_empty() { return none }
+  if parse_creation(words) is some(creation) { return creation }
 
   command = cli.parse<Command>("batch", words.map(word => word[..])) catch e {
     fail Unparsable { reason: "{e}" }
@@ -26,6 +27,15 @@ fn parse(line: [u8]) -> Command? {
   }
 
   command
+}
+
+// A shortcut for the lines that load a large tree, where `cli.parse` took most of the time.
+fn parse_creation(words: [Text]) -> Command? {
+  match words {
+    ["mkdir", path] => :mkdir(try Address.read(path))
+    ["create", path] => :create(try Address.read(path))
+    else => none
+  }
 }
 
 // Makes each line's change in turn, and returns the ids of the entries that were created.
