@@ -72,6 +72,7 @@ fn run(store_path: Path, command: Command) {
       make_change(store_path, command)
     }
     :batch => run_batch(store_path)
+    :compact => store.compact(store_path)
   }
 }
 

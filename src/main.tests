@@ -181,6 +181,29 @@ test "whatever fails, a batch is made whole or not at all" with scenarios {
   with_sample(() => check_all_or_nothing("s batch", input: script, reads: ["s list -r /"]))
 }
 
+test "whatever fails, a compaction keeps the tree" with scenarios {
+  with_sample(() => check_all_or_nothing("s compact", reads: ["s list -r /", "s find @3"]))
+}
+
+test "whatever fails, a move that sets off a compaction is whole or not made" with scenarios {
+  with_sample(() => {
+    // Each change takes a block of 4 KB, and 256 KB of garbage are allowed.
+    for _ in 0..30 { _ = output_of("rename /c d") + output_of("rename /d c") }
+    _ = output_of("rename /a/b/f g")
+    expect scenarios.read_file_bytes("s/data.1") is some(file) and file.size > 256 << 10
+
+    // If only the compaction fails, the move still succeeds, so the tree may be in either file.
+    either_file: List<Text> = ["s/data.1", "s/data.2"]
+    check_all_or_nothing("s move /a /c", reads: ["s list -r /"], ignored_files: either_file)
+  })
+}
+
+test "a compaction can run beside a reader or a writer" with scenarios {
+  (first, second) =
+    each(("s list -r /", "s compact"), ("s compact", "s list -r /"), ("s compact", "s move /a /c"))
+  with_sample(() => check_concurrent(first, second, reads: ["s list -r /"]))
+}
+
 test "two moves at once can't make a cycle or share a name" with scenarios {
   second = each("s move @4 @2", "s move @3 @4 --as a")
   with_sample(() => check_concurrent("s move @1 @4", second, reads: ["s list -r /"]))

@@ -47,13 +47,18 @@ pub type Reader { file: io.File, cache: Map<Extent, Frozen<Node>> = Map(), cache
 
 pub fn Reader.new(take file: io.File) -> Reader { Reader { file } }
 
-pub fn Reader.read(self, extent: Extent) -> Node {
+fn Reader.read_saved(self, extent: Extent) -> SavedNode {
   encoded = @file.read_exact(extent.at, extent.size) else fail damaged(extent, "is cut short")
   if crc.crc32c(0, encoded) != extent.checksum { fail damaged(extent, "has the wrong checksum") }
 
   saved = bytes.try_decode<SavedNode>(encoded) else fail damaged(extent, "can't be decoded")
   if not saved.is_well_formed(extent) { fail damaged(extent, "is malformed") }
 
+  saved
+}
+
+pub fn Reader.read(self, extent: Extent) -> Node {
+  saved = @read_saved(extent)
   Node { cells: take saved.cells, children: saved.children.map(child => Link.saved(child)) }
 }
 
@@ -98,6 +103,13 @@ pub fn Writer.write_changes(edit self, take link: Link) -> Extent {
       @write(SavedNode { cells: take node.cells, children })
     }
   }
+}
+
+// Copies a node, and all the nodes beneath it, from another file.
+pub fn Writer.copy_subtree(edit self, source: Reader, extent: Extent) -> Extent {
+  var node = source.read_saved(extent)
+  for edit child in node.children { child = @copy_subtree(source, child) }
+  @write(node)
 }
 
 fn Writer.write(edit self, node: SavedNode) -> Extent {

@@ -3,15 +3,22 @@
 // The folder has a data file, which only grows, and a small file named head, which says where the
 // tree's root is. A change adds its nodes to the data file, syncs them, and then replaces the head
 // by a rename. That rename is the commit: until then, nothing points to the new nodes.
+//
+// To reclaim space, the nodes still in use are copied to the next generation's data file, which is
+// committed in the same way.
 import bytes { Bytes }
 import crc
 import file_trees
 import io
+import system
 import ./btree { BTree }
 import ./nodes { Damaged, Extent }
 
 // Each change starts on a new block, so a write that's torn can't harm an earlier change's bytes.
 const block_size = 4096
+
+// A small store isn't worth compacting after every few changes.
+const min_garbage = 256 << 10
 
 data Head {
   generation: Size = 1,  // The number in the data file's name.
@@ -28,7 +35,7 @@ pub table Problem | message: Str {
 
 fn data_name(generation: Int) -> Text { "data.{generation}" }
 
-fn data_path(folder: Path, head: Head) -> Path { "{folder}/{data_name(head.generation)}" }
+fn data_path(folder: Path, generation: Int) -> Path { "{folder}/{data_name(generation)}" }
 
 fn encode_head(head: Head) -> List<u8> {
   encoded = bytes.encode(head)
@@ -62,12 +69,12 @@ pub fn create(folder: Path) {
     if not is_blank_data and not file_trees.is_unfinished(entry.name) { fail Problem.not_empty }
   }
 
-  io.open_to_write(data_path(folder, head)).sync()
+  io.open_to_write(data_path(folder, head.generation)).sync()
   save_head(folder, head)
 }
 
-fn open_tree(folder: Path, head: Head) -> BTree {
-  file = io.open(data_path(folder, head)) catch io.Error { reason: :missing, .. } {
+fn open_data(folder: Path, head: Head) -> io.File {
+  file = io.open(data_path(folder, head.generation)) catch io.Error { reason: :missing, .. } {
     fail Damaged { reason: "{data_name(head.generation)} is missing" }
   }
 
@@ -75,40 +82,104 @@ fn open_tree(folder: Path, head: Head) -> BTree {
     fail Damaged { reason: "{data_name(head.generation)} is cut short" }
   }
 
-  BTree(file, head.root)
+  file
 }
 
 // Returns the tree as it was last committed. Later changes don't show in it, and don't wait for it.
-pub fn snapshot(folder: Path) -> BTree { open_tree(folder, read_head(folder)) }
+pub fn snapshot(folder: Path) -> BTree {
+  loop {
+    head = read_head(folder)
+    file = open_data(folder, head) catch Damaged(damage) {
+      // A compaction may have removed that file since the head was read.
+      if read_head(folder).generation != head.generation { continue }
+      fail damage
+    }
+
+    return BTree(file, head.root)
+  }
+}
 
 // Commits all that `apply` does to the tree, or nothing if `apply` fails.
 pub fn change<R: Owned, E>(folder: Path, apply: fn(edit BTree) -> R fails E) -> R {
   _lock = lock(folder)
   head = read_head(folder)
-  var tree = open_tree(folder, head)
+  var tree = BTree(open_data(folder, head), head.root)
   outcome = apply(edit tree)
-  commit(folder, head, tree)
+  committed = commit(folder, head, tree)
+
+  // The change has been made by now, so it mustn't be reported as a failure.
+  reclaim_space(folder, committed, committed.is_mostly_garbage()) catch e {
+    reason = match e {
+      Damaged(damage) => damage.reason
+      io.Error(error) => "{error}"
+    }
+
+    Log.line("warning: couldn't reclaim the store's unused space: {system.unquoted_line(reason)}")
+  }
+
   outcome
 }
 
-fn commit(folder: Path, head: Head, take tree: BTree) {
-  file = io.open_to_write(data_path(folder, head), create: false)
+// Reclaims all the unused space now.
+pub fn compact(folder: Path) {
+  _lock = lock(folder)
+  head = read_head(folder)
+  _ = open_data(folder, head)  // If it's lost, the files beside it may be all that there is.
+  _ = recover(folder, head)
+  save_head(folder, head)  // The run that wrote it may not have synced it.
+  reclaim_space(folder, head, true)
+}
 
-  // This is the recovery from an interrupted change, and it's safe to interrupt in turn. Writing
-  // over the leftovers wouldn't do, since a block whose sync failed can stay lost until it's cut.
+// Discards what an interrupted run left uncommitted, and returns the data file, ready to be added
+// to. It touches nothing that the head points to, so it's safe to interrupt in turn.
+fn recover(folder: Path, head: Head) -> io.File {
+  io.remove(data_path(folder, head.generation + 1), durable: false)
+
+  // Writing over the leftovers wouldn't do: a block whose sync failed can stay lost until it's cut.
+  file = io.open_to_write(data_path(folder, head.generation), create: false)
   if file.size() > head.end {
     file.resize(head.end)
     file.sync()
   }
 
-  var writer = nodes.Writer(file, head.end.round_up(block_size))
+  file
+}
+
+fn commit(folder: Path, head: Head, take tree: BTree) -> Head {
+  var writer = nodes.Writer(recover(folder, head), head.end.round_up(block_size))
   root = tree.write_changes(edit writer)
-  written_end = writer.finish()
+  end = writer.finish()
 
   // The head is saved even if nothing changed, since the run that wrote it may not have synced it.
-  save_head(folder, Head {
-    ..head,
-    root,
-    end: if root == head.root { head.end } else { written_end },
-  })
+  committed = if root == head.root { head } else { Head { ..head, root, end } }
+  save_head(folder, committed)
+  committed
+}
+
+// A compaction then copies no more bytes than it frees.
+fn Head.is_mostly_garbage(self) -> Bool {
+  @root is some(root) and @end - root.subtree_size > max(root.subtree_size, min_garbage)
+}
+
+// The head has to be durable, or a power cut could bring back one that names a removed file.
+fn reclaim_space(folder: Path, head: Head, should_compact: Bool) {
+  // A compaction that was interrupted after its commit leaves its old file behind.
+  io.remove(data_path(folder, head.generation - 1), durable: false)
+  if not should_compact { return }
+
+  compacted = write_next_generation(folder, head) catch e {
+    io.remove(data_path(folder, head.generation + 1), durable: false)  // The disk may be full.
+    fail e
+  }
+
+  save_head(folder, compacted)
+  io.remove(data_path(folder, head.generation), durable: false)
+}
+
+fn write_next_generation(folder: Path, head: Head) -> Head {
+  generation = head.generation + 1
+  source = nodes.Reader(open_data(folder, head))
+  var writer = nodes.Writer(io.open_to_write(data_path(folder, generation)), 0)
+  root = head.root.map(extent => writer.copy_subtree(source, extent))
+  Head { generation, root, end: writer.finish() }
 }

@@ -88,3 +88,43 @@ test "a data file that's cut short or missing is reported" {
   io.remove("store/data.1")
   expect snapshot("store") fails Damaged { reason: "data.1 is missing" }
 }
+
+test "space is reclaimed as changes go on, and an open snapshot outlives its file" {
+  create_filled()
+  var earlier = snapshot("store")
+  for round in 0..100 {
+    set_both("{round}")
+    files = io.list("store")
+    expect files.size == 2 and files.sum(file => file.stat.size) < min_garbage + 20_000
+  }
+
+  expect both() == "99" and not io.exists("store/data.1")
+  expect earlier.get("a") == copy "old".bytes
+}
+
+test "a power cut during a compaction loses nothing, and the next change clears up" {
+  create_filled()
+  Disk.power_loss_after = each(0..20)
+  compact("store") catch _ {}
+  Disk.restart(each(0..6))
+  expect both() == "old"
+
+  set_both("new")
+  expect both() == "new" and io.list_names("store").count(name => name.starts_with("data")) == 1
+}
+
+test "a change succeeds even if there's no room to compact" {
+  create_filled()
+  change("store", (edit tree) => tree.put("m4", "-".repeat(100_000)))
+  for round in 0..40 {
+    Fs.free_bytes = 50_000
+    set_both("{round}")
+  }
+
+  expect both() == "39" and io.list_names("store") == ["data.1", "head"]
+  expect read_head("store").is_mostly_garbage()
+
+  Fs.free_bytes = 1_000_000
+  set_both("new")
+  expect both() == "new" and io.list_names("store") == ["data.2", "head"]
+}
