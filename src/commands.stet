@@ -15,6 +15,7 @@ pub type Command =
   | move(entry: Address, folder: Address, Moving)  // move an entry and all beneath it into a folder
   | delete(entry: Address, Deleting)  // delete a file or an empty folder
   | batch  // make the changes on standard input, one to a line, all or nothing
+  | check  // read the whole store, and report any damage
   | compact  // reclaim unused space now, without waiting for that to happen by itself
 
 pub data Listing {

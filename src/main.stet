@@ -3,6 +3,7 @@ import cli
 import io
 import system
 import ./batch
+import ./check
 import ./commands { Command }
 import ./entries { Address, Id, Kind, Name }
 import ./nodes { Damaged }
@@ -61,6 +62,12 @@ fn list_subtree(store_path: Path, address: Address, only_name: Name?) {
   }
 }
 
+fn check_store(store_path: Path) {
+  var db = store.snapshot(store_path)
+  count = check.check(edit db)
+  Console.print("ok: {count.with_noun("entry", "entries")}")
+}
+
 fn run(store_path: Path, command: Command) {
   match command {
     :init => store.create(store_path)
@@ -72,6 +79,7 @@ fn run(store_path: Path, command: Command) {
       make_change(store_path, command)
     }
     :batch => run_batch(store_path)
+    :check => check_store(store_path)
     :compact => store.compact(store_path)
   }
 }

@@ -159,6 +159,25 @@ test "a bad command line exits with 2, and a damaged store with 3" with scenario
   })
 }
 
+test "check counts the entries, or reports damage, which no change builds on" with scenarios {
+  with_sample(() => {
+    expect output_of("check") == "ok: 4 entries\n"
+
+    var data = scenarios.read_file_bytes("s/data.1") else panic("the store has a data file")
+    data[data.size - 20] ^= 1
+    scenarios.write_file("s/data.1", data)
+    before = store_files()
+    for command in ["s check", "s list /", "s move /a /c", "s compact"] {
+      expect run_command(command) == CommandResult {
+        exit_code: 3,
+        stderr: "subtree: the store is damaged: the node at byte 12288 has the wrong checksum\n",
+      }
+    }
+
+    expect store_files() == before
+  })
+}
+
 test "whatever fails, a store is made whole or not at all" with scenarios {
   scenarios.run(main, autostart: false, () => check_all_or_nothing("s init", reads: ["s find /"]))
 }
@@ -169,11 +188,13 @@ test "whatever fails, an entry is created whole or not at all" with scenarios {
 
 test "whatever fails, a move is made whole or not at all" with scenarios {
   command = each("s move /a /c --as d", "s move @1 /c", "s rename /a z")
-  with_sample(() => check_all_or_nothing(command, reads: ["s list -r /", "s find @3"]))
+  with_sample(() => check_all_or_nothing(command, reads: ["s list -r /", "s find @3", "s check"]))
 }
 
 test "whatever fails, a subtree is deleted whole or not at all" with scenarios {
-  with_sample(() => check_all_or_nothing("s delete -r /a", reads: ["s list -r /", "s find @3"]))
+  with_sample(() => check_all_or_nothing("s delete -r /a", reads: [
+    "s list -r /", "s find @3", "s check",
+  ]))
 }
 
 test "whatever fails, a batch is made whole or not at all" with scenarios {
@@ -182,7 +203,9 @@ test "whatever fails, a batch is made whole or not at all" with scenarios {
 }
 
 test "whatever fails, a compaction keeps the tree" with scenarios {
-  with_sample(() => check_all_or_nothing("s compact", reads: ["s list -r /", "s find @3"]))
+  with_sample(() => check_all_or_nothing("s compact", reads: [
+    "s list -r /", "s find @3", "s check",
+  ]))
 }
 
 test "whatever fails, a move that sets off a compaction is whole or not made" with scenarios {

@@ -69,6 +69,18 @@ pub fn remove(edit db: BTree, gone: Entry) {
   db.remove(child_key(gone.parent, gone.name))
 }
 
+// Returns how many entries have a record, and how many are in the index. It reads every node.
+pub fn counts(edit db: BTree) -> (Int, Int) {
+  var recorded = 0, indexed = 0
+  db.scan("", (key, _) => {
+    if key.starts_with("e") { recorded += 1 }
+    if key.starts_with("c") { indexed += 1 }
+    true
+  })
+
+  (recorded, indexed)
+}
+
 // Every id below this one has been given out, though its entry may have been deleted since.
 pub fn next_id(edit db: BTree) -> Id {
   value = db.get(next_id_key) else return root + 1

@@ -2,6 +2,7 @@
 import io
 import random
 import system { FakeDisk }
+import ./check
 import ./store
 
 with Fs, Disk, FileInfo, FileControl = FakeDisk.new()
@@ -92,6 +93,7 @@ fn take_step(edit model: Model, step: Step) {
 
 fn expect_agreement(model: Model) {
   var db = store.snapshot("store")
+  expect check.check(edit db) == model.entries.size - 1
   for path, target in model.entries {
     expect resolve(edit db, Address { names: path }) == target
     expect path_of(edit db, target.id) == "/" + path.join("/")
