@@ -1,4 +1,5 @@
-// The rule that decides a move. A rename is a move that keeps the same parent.
+// The rule that decides a move. A rename is a move that keeps the same parent. What the rule
+// guarantees for the whole tree is proved in move_laws.stet.
 import ./entries { Entry, Id, Name, root }
 
 pub type Obstacle = inside_itself | name_taken
@@ -22,5 +23,7 @@ pub fn obstacle(entry: Entry, to: Destination) -> Obstacle? {
 
 // The one record that a move changes.
 pub fn moved(entry: Entry, to: Destination) -> Entry {
+  claim result.id == entry.id and result.kind == entry.kind
+
   Entry { ..entry, parent: to.folder(), name: to.name }
 }
