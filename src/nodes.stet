@@ -134,6 +134,9 @@ fn Writer.flush(edit self) {
 
 // Makes all that was written durable, and returns the offset where it ends.
 pub fn Writer.finish(edit self) -> Size {
+  claim if succeeds { @buffer.is_empty() and io.File.sync returned _ }
+  claim before io.File.write_at(_, _, _) { io.File.sync never called }
+
   @flush()
   @file.sync()
   @buffer_at

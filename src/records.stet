@@ -35,6 +35,8 @@ fn decode_child(parent: Id, name: Name, value: [u8]) -> Entry {
 }
 
 pub fn entry(edit db: BTree, id: Id) -> Entry? {
+  claim if succeeds and result is some(found) { found.id == id }
+
   value = try db.get(id_key('e', id))
   saved = bytes.try_decode<SavedEntry>(value) else fail unreadable("@{id}")
   Entry { id, kind: saved.kind, parent: saved.parent, name: saved.name }

@@ -146,6 +146,11 @@ fn recover(folder: Path, head: Head) -> io.File {
 }
 
 fn commit(folder: Path, head: Head, take tree: BTree) -> Head {
+  // The head never points to nodes that a power cut could lose.
+  claim before io.save(_, _, _) { nodes.Writer.finish returned _ }
+  claim before io.File.write_at(_, _, _) { nodes.Writer.finish never returned _ }
+  claim if succeeds { io.save returned _ }
+
   var writer = nodes.Writer(recover(folder, head), head.end.round_up(block_size))
   root = tree.write_changes(edit writer)
   end = writer.finish()
@@ -163,6 +168,8 @@ fn Head.is_mostly_garbage(self) -> Bool {
 
 // The head has to be durable, or a power cut could bring back one that names a removed file.
 fn reclaim_space(folder: Path, head: Head, should_compact: Bool) {
+  claim before io.save(_, _, _) { nodes.Writer.finish returned _ }
+
   // A compaction that was interrupted after its commit leaves its old file behind.
   io.remove(data_path(folder, head.generation - 1), durable: false)
   if not should_compact { return }

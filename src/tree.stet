@@ -65,9 +65,15 @@ fn existing_entry(edit db: BTree, id: Id) -> Entry {
 
 // Returns the entry with this id, then its parent, and so on up to a child of the root.
 fn lineage(edit db: BTree, id: Id) -> List<Entry> {
+  claim if succeeds {
+    (if result.is_empty() { root } else { result[0].id }) == id
+  }
+
   ids_given = records.next_id(edit db)
   var found = List<Entry>(), next = id
   while next != root {
+    invariant (if found.is_empty() { next } else { found[0].id }) == id
+
     if found.size >= ids_given { fail Damaged { reason: "@{next} is inside itself" } }
     entry = existing_entry(edit db, next)
     next = entry.parent
@@ -105,6 +111,17 @@ pub fn rename(edit db: BTree, source: Address, name: Name) {
 }
 
 fn relocate(edit db: BTree, entry: Entry, folder: Id, name: Name) {
+  // Nothing is written unless the rule allows it, and then only this entry, at its new place.
+  claim before records.remove(_, gone) {
+    gone == entry and last moves.obstacle(entry, _) returned none
+  }
+
+  claim before records.add(_, _) { last moves.obstacle(entry, _) returned none }
+  claim before records.add(_, new) { new == Entry { ..entry, parent: folder, name } }
+  claim if succeeds {
+    records.remove.calls.size == 1 and records.add.calls.size == 1
+  }
+
   occupant = records.child(edit db, folder, name)?.id
   to = Destination { lineage: lineage(edit db, folder), name, occupant }
   match moves.obstacle(entry, to) {
