@@ -58,6 +58,16 @@ pub fn children(edit db: BTree, parent: Id) -> List<Entry> {
   found
 }
 
+pub fn has_children(edit db: BTree, parent: Id) -> Bool {
+  var is_found = false
+  db.scan(id_key('c', parent), (_, _) => {
+    is_found = true
+    false
+  })
+
+  is_found
+}
+
 fn name_in(key: [u8]) -> Name? { Name.of(try key[id_key_size..].utf8()) }
 
 pub fn add(edit db: BTree, new: Entry) {

@@ -136,11 +136,12 @@ fn relocate(edit db: BTree, entry: Entry, folder: Id, name: Name) {
 
 pub fn delete(edit db: BTree, address: Address, is_recursive: Bool) {
   entry = resolve_entry(edit db, address)
-  var walk = Walk(edit db, entry.id)
-  while walk.next(edit db) is some(descendant) {
-    if not is_recursive { fail Refusal.not_empty(address) }
-    records.remove(edit db, descendant)
+  if not is_recursive and records.has_children(edit db, entry.id) {
+    fail Refusal.not_empty(address)
   }
+
+  var walk = Walk(edit db, entry.id)
+  while walk.next(edit db) is some(descendant) { records.remove(edit db, descendant) }
 
   records.remove(edit db, entry)
 }
