@@ -1,0 +1,58 @@
+#!/bin/sh
+# Runs every command of the built program, $PROGRAM, on trees that are large, wide or deep.
+set -eu
+
+same() { [ "$1" = "$2" ] || { echo "expected $2, but got $1"; exit 1; }; }
+at_most() { [ "$1" -le "$2" ] || { echo "expected at most $2, but got $1"; exit 1; }; }
+stored_bytes() { cat "$1"/data.* | wc -c; }
+
+# A million files, in 10,000 folders.
+"$PROGRAM" large init
+awk 'BEGIN {
+  print "mkdir /top"; print "mkdir /other"
+  for (a = 0; a < 100; a++) {
+    print "mkdir /top/d" a
+    for (b = 0; b < 100; b++) {
+      print "mkdir /top/d" a "/e" b
+      for (c = 0; c < 100; c++) print "create /top/d" a "/e" b "/f" c
+    }
+  }
+}' | "$PROGRAM" large batch > /dev/null
+
+# Moving them all writes a few nodes, and not a million records.
+before=$(stored_bytes large)
+"$PROGRAM" large move /top /other
+at_most $(($(stored_bytes large) - before)) 65536
+same "$("$PROGRAM" large list -r / | grep -c '/other/top/')" 1010100
+same "$("$PROGRAM" large search / f7 | grep -c '')" 10000
+"$PROGRAM" large compact
+same "$("$PROGRAM" large check)" "ok: 1,010,102 entries"
+
+# Deleting them gives the space back.
+"$PROGRAM" large delete -r /other/top
+at_most "$(stored_bytes large)" 4096
+same "$("$PROGRAM" large check)" "ok: 1 entry"
+
+# One folder with 200,000 files, added out of order.
+"$PROGRAM" wide init
+awk 'BEGIN { for (i = 0; i < 200000; i++) print "create /" (i * 7919) % 200000 }' \
+  | "$PROGRAM" wide batch > /dev/null
+"$PROGRAM" wide list / | cut -f3 > names
+LC_ALL=C sort -c names
+same "$(grep -c '' names)" 200000
+
+# A chain of 200,000 folders, whose top can't be moved to its bottom.
+"$PROGRAM" deep init
+awk 'BEGIN { for (i = 0; i < 200000; i++) print "mkdir @" i "/d" }' \
+  | "$PROGRAM" deep batch > /dev/null
+same "$("$PROGRAM" deep move /d @200000 2>&1)" "subtree: a folder can't be moved inside itself"
+"$PROGRAM" deep move @100001 / --as half
+same "$("$PROGRAM" deep find @200000 | cut -f3 | cut -c1-9)" /half/d/d
+"$PROGRAM" deep delete -r /d
+same "$("$PROGRAM" deep check)" "ok: 100,000 entries"
+
+# A name that's far larger than a node.
+name=$(head -c 100000 /dev/zero | tr '\0' x)
+"$PROGRAM" wide rename /7 "$name"
+same "$("$PROGRAM" wide find "/$name" | cut -f3)" "/$name"
+same "$("$PROGRAM" wide check)" "ok: 200,000 entries"
