@@ -15,3 +15,17 @@
 6. Whenever the process is killed, even during recovery, the store reopens wholly before or wholly
    after the interrupted change, and every confirmed change is still there.
 7. Damaged data is reported, and is never passed off as the tree.
+
+## Other rules
+- Names are compared and sorted byte by byte, so case and accents matter.
+- A name is UTF-8 with no slash, control character or text-direction mark, and isn't `.` or `..`.
+- Doubled and trailing slashes in a path are ignored.
+- The root is `@0`, and can't be moved, renamed or deleted.
+- A move or a rename to where the entry already is succeeds. One never replaces another entry.
+- Ids count up from 1, and a change that's refused doesn't use any up.
+- In a batch, each line sees the earlier lines' changes, and blank lines and `#` comments are
+  skipped. A line that can't be parsed refuses the batch, and so does a last line with no newline.
+- If a change is committed but space can't be reclaimed after it, that's a warning, and the exit
+  code is 0. The next change tries again.
+- A damaged store isn't repaired or rolled back. One that has lost its `head` file is reported as
+  no store, and `init` won't write over its data.
