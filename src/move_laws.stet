@@ -99,6 +99,8 @@ pub proof fn subtree_follows(request: Request, before: Tree, after: Tree, path: 
   } else if path.size == request.old_path.size {
     one_id_per_path(before, path, id, request.entry.id)
     refusals_are_exact(request, before)
+
+    // The folder isn't beneath the entry, so the move leaves it where it was.
     outside_stays(request, before, after, request.folder_path, request.to.folder())
   } else {
     if id == request.entry.id { one_path_per_id(before, path, request.old_path, id) }

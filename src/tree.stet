@@ -101,11 +101,19 @@ pub fn create(edit db: BTree, address: Address, kind: Kind) -> Id {
 
 // Moves an entry, and so all that's beneath it, into a folder. It keeps its name if none is given.
 pub fn move(edit db: BTree, source: Address, folder: Address, name: Name?) {
+  claim never uses BTree.put except [relocate]
+  claim never uses BTree.remove except [relocate]
+  claim relocate.calls.size <= 1
+
   entry = resolve_entry(edit db, source)
   relocate(edit db, entry, resolve_folder(edit db, folder), name else entry.name)
 }
 
 pub fn rename(edit db: BTree, source: Address, name: Name) {
+  claim never uses BTree.put except [relocate]
+  claim never uses BTree.remove except [relocate]
+  claim relocate.calls.size <= 1
+
   entry = resolve_entry(edit db, source)
   relocate(edit db, entry, entry.parent, name)
 }
@@ -116,7 +124,15 @@ fn relocate(edit db: BTree, entry: Entry, folder: Id, name: Name) {
     gone == entry and last moves.obstacle(entry, _) returned none
   }
 
-  claim before records.add(_, _) { last moves.obstacle(entry, _) returned none }
+  claim before records.add(_, _) {
+    last moves.obstacle(entry, place) returned none
+      and place.folder() == folder
+      and place.name == name
+  }
+
+  claim never uses BTree.put except [records.add]
+  claim never uses BTree.remove except [records.remove]
+
   claim before records.add(_, new) { new == Entry { ..entry, parent: folder, name } }
   claim if succeeds {
     records.remove.calls.size == 1 and records.add.calls.size == 1
