@@ -222,9 +222,26 @@ test "whatever fails, a move that sets off a compaction is whole or not made" wi
 }
 
 test "a compaction can run beside a reader or a writer" with scenarios {
-  (first, second) =
-    each(("s list -r /", "s compact"), ("s compact", "s list -r /"), ("s compact", "s move /a /c"))
+  (first, second) = each(
+    ("s list -r /", "s compact"),
+    ("s compact", "s list -r /"),
+    ("s compact", "s move /a /c"),
+    ("s move /a /c", "s compact"),
+    ("s compact", "s compact"),
+  )
   with_sample(() => check_concurrent(first, second, reads: ["s list -r /"]))
+}
+
+test "only one of two inits at once makes the store" with scenarios {
+  scenarios.run(main, autostart: false, () => {
+    check_concurrent("s init", "s init", reads: ["s check"])
+  })
+}
+
+test "a change that's made while a store is being created isn't lost" with scenarios {
+  scenarios.run(main, autostart: false, () => {
+    check_concurrent("s init", "s mkdir /a", reads: ["s list /"])
+  })
 }
 
 test "two moves at once can't make a cycle or share a name" with scenarios {

@@ -128,3 +128,34 @@ test "a change succeeds even if there's no room to compact" {
   set_both("new")
   expect both() == "new" and io.list_names("store") == ["data.2", "head"]
 }
+
+// Stops `work` at each of its changes to the disk in turn. Unlike a power cut, that keeps what it
+// hadn't synced, so the next run sees files that a later power cut can still take back.
+fn kill_during(work: fn() fails Problem | Damaged | io.Error) {
+  Fs.failing_changes = [each(0..14), 0, 0, 0, 0]  // The zeros keep it from clearing up.
+  work() catch _ {}
+  Fs.failing_changes = []
+  Fs.kill_process()
+}
+
+test "a power cut loses nothing, even if it follows a compaction that was killed" {
+  create_filled()
+  kill_during(() => compact("store"))
+
+  Disk.power_loss_after = each(0..8)
+  (if each(true, false) { compact("store") } else { set_both("old") }) catch _ {}
+  Disk.restart(each(0..4))
+  expect both() == "old"
+}
+
+test "no file is touched while the one that the head names is missing or cut short" {
+  create_filled()
+  compact("store")
+  for spare in ["data.1", "data.3"] { io.copy_file("store/data.2", "store/{spare}") }
+  if each(true, false) { io.remove("store/data.2") } else { io.save("store/data.2", "short") }
+
+  before = copy Fs.files
+  expect compact("store") fails Damaged { .. }
+  expect set_both("new") fails Damaged { .. }
+  expect Fs.files == before
+}
