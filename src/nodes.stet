@@ -90,6 +90,13 @@ fn damaged(extent: Extent, problem: Str) -> Damaged {
 
 // Writes nodes one after another. `buffer` holds what's still to be written at `buffer_at`.
 pub type Writer { file: io.File, buffer_at: Size, buffer: List<u8> = [] }
+  // It keeps to its file, and never goes back to before where it started.
+  claim every method {
+    @file.name == old @file.name and @buffer_at >= old @buffer_at
+  }
+  claim every method {
+    before io.File.write_at(file, at, _) { file.name == old @file.name and at >= old @buffer_at }
+  }
 
 pub fn Writer.new(take file: io.File, at: Size) -> Writer { Writer { file, buffer_at: at } }
 

@@ -37,6 +37,32 @@ fn data_name(generation: Int) -> Text { "data.{generation}" }
 
 fn data_path(folder: Path, generation: Int) -> Path { "{folder}/{data_name(generation)}" }
 
+pub proof fn generations_have_their_own_files(one: Size, other: Size) {
+  claim if data_name(one) == data_name(other) { one == other }
+}
+
+fn remove_data(folder: Path, generation: Int) {
+  claim before io.remove(path, _) { path == data_path(folder, generation) }
+
+  io.remove(data_path(folder, generation), durable: false)
+}
+
+// Whether this run has read this head, and has found that its data file is all there.
+spec fn is_current(head: Head) -> Bool {
+  last read_head returned found and found == head and open_data(_, head) returned _
+}
+
+// Whether, going by this run's calls so far, no head that a crash could leave names this file. It
+// has to be older than a head that's durable, or newer than any that may have been saved.
+spec fn may_remove(generation: Int) -> Bool {
+  last read_head returned found
+    and is_current(found)
+    and ((last save_head(_, durable) returned _ and generation < durable.generation)
+      or (generation > found.generation
+        and save_head never failed
+        and every save_head(_, saved) returned _ { generation > saved.generation }))
+}
+
 fn encode_head(head: Head) -> List<u8> {
   encoded = bytes.encode(head)
   concat([crc.crc32c(0, encoded).le_bytes(), encoded])
@@ -52,7 +78,11 @@ fn read_head(folder: Path) -> Head {
   decode_head(saved) else fail Damaged { reason: "the head file can't be read" }
 }
 
-fn save_head(folder: Path, head: Head) { io.save("{folder}/head", encode_head(head)) }
+fn save_head(folder: Path, head: Head) {
+  claim if succeeds { io.save(durable: true) returned _ }
+
+  io.save("{folder}/head", encode_head(head))
+}
 
 // Writers take turns.
 fn lock(folder: Path) -> io.Lock {
@@ -61,6 +91,9 @@ fn lock(folder: Path) -> io.Lock {
 
 // Makes an empty store, in a folder that's new or has only what an interrupted `create` left.
 pub fn create(folder: Path) {
+  claim before io.list(_) { lock returned _ }
+  claim before save_head(_, _) { io.list returned _ and io.File.sync returned _ }
+
   io.make_folders(folder)
   _lock = lock(folder)
   head = Head {}
@@ -101,6 +134,12 @@ pub fn snapshot(folder: Path) -> BTree {
 
 // Commits all that `apply` does to the tree, or nothing if `apply` fails.
 pub fn change<R: Owned, E>(folder: Path, apply: fn(edit BTree) -> R fails E) -> R {
+  claim before read_head(_) { lock returned _ } except [apply]
+  claim before recover(_, head) { is_current(head) } except [apply]
+  claim before remove_data(_, generation) { may_remove(generation) } except [apply]
+  claim never uses io.remove except [remove_data, apply]
+  claim if succeeds { commit returned _ } except [apply]
+
   _lock = lock(folder)
   head = read_head(folder)
   var tree = BTree(open_data(folder, head), head.root)
@@ -122,6 +161,11 @@ pub fn change<R: Owned, E>(folder: Path, apply: fn(edit BTree) -> R fails E) -> 
 
 // Reclaims all the unused space now.
 pub fn compact(folder: Path) {
+  claim before read_head(_) { lock returned _ }
+  claim before recover(_, head) { is_current(head) }
+  claim before remove_data(_, generation) { may_remove(generation) }
+  claim never uses io.remove except [remove_data]
+
   _lock = lock(folder)
   head = read_head(folder)
   _ = open_data(folder, head)  // If it's lost, the files beside it may be all that there is.
@@ -133,7 +177,18 @@ pub fn compact(folder: Path) {
 // Discards what an interrupted run left uncommitted, and returns the data file, ready to be added
 // to. It touches nothing that the head points to, so it's safe to interrupt in turn.
 fn recover(folder: Path, head: Head) -> io.File {
-  io.remove(data_path(folder, head.generation + 1), durable: false)
+  claim before remove_data(_, generation) { generation > head.generation }
+  claim before io.File.resize(_, size) { size == head.end }
+  claim never uses files except [
+    files.read,
+    remove_data,
+    io.open_to_write,
+    io.File.resize,
+    io.File.sync,
+  ]
+  claim if succeeds { result.name == data_path(folder, head.generation).display() }
+
+  remove_data(folder, head.generation + 1)
 
   // Writing over the leftovers wouldn't do: a block whose sync failed can stay lost until it's cut.
   file = io.open_to_write(data_path(folder, head.generation), create: false)
@@ -149,7 +204,13 @@ fn commit(folder: Path, head: Head, take tree: BTree) -> Head {
   // The head never points to nodes that a power cut could lose.
   claim before io.save(_, _, _) { nodes.Writer.finish returned _ }
   claim before io.File.write_at(_, _, _) { nodes.Writer.finish never returned _ }
-  claim if succeeds { io.save returned _ }
+  claim if succeeds { io.save returned _ and save_head(_, result) returned _ }
+  claim if succeeds {
+    last BTree.write_changes returned root and result.root == root
+  }
+
+  // What's been committed is never written over.
+  claim before io.File.write_at(_, at, _) { at >= head.end }
 
   var writer = nodes.Writer(recover(folder, head), head.end.round_up(block_size))
   root = tree.write_changes(edit writer)
@@ -169,18 +230,25 @@ fn Head.is_mostly_garbage(self) -> Bool {
 // The head has to be durable, or a power cut could bring back one that names a removed file.
 fn reclaim_space(folder: Path, head: Head, should_compact: Bool) {
   claim before io.save(_, _, _) { nodes.Writer.finish returned _ }
+  claim before save_head(_, saved) {
+    last write_next_generation returned copied and saved == copied
+  }
+
+  claim before io.File.write_at(file, _, _) {
+    file.name == data_path(folder, head.generation + 1).display()
+  }
 
   // A compaction that was interrupted after its commit leaves its old file behind.
-  io.remove(data_path(folder, head.generation - 1), durable: false)
+  remove_data(folder, head.generation - 1)
   if not should_compact { return }
 
   compacted = write_next_generation(folder, head) catch e {
-    io.remove(data_path(folder, head.generation + 1), durable: false)  // The disk may be full.
+    remove_data(folder, head.generation + 1)  // The disk may be full.
     fail e
   }
 
   save_head(folder, compacted)
-  io.remove(data_path(folder, head.generation), durable: false)
+  remove_data(folder, head.generation)
 }
 
 fn write_next_generation(folder: Path, head: Head) -> Head {
