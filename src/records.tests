@@ -21,3 +21,20 @@ test "a folder's children come in order, without those of its neighbors" {
 
   expect children(edit db, 256).map(found => "{found.id} {found.name}") == ["5 a", "4 ab", "2 b"]
 }
+
+test "a value that can't be decoded is reported, and isn't taken for one that's missing" {
+  var db = empty_db()
+  db.put(id_key('e', 1), [])
+  db.put(child_key(root, "a"), [])
+  db.put(next_id_key, [])
+  expect entry(edit db, 1) fails Damaged { reason: "@1 can't be decoded" }
+  expect child(edit db, root, "a") fails Damaged { reason: "a child of @0 can't be decoded" }
+  expect children(edit db, root) fails Damaged { reason: "a child of @0 can't be decoded" }
+  expect allocate_id(edit db) fails Damaged { reason: "the next id can't be decoded" }
+}
+
+test "a key in the index that doesn't end with a name is reported" {
+  var db = empty_db()
+  db.put(child_key(root, each("", "..", "a/b")), bytes.encode(SavedChild { id: 1, kind: :file }))
+  expect children(edit db, root) fails Damaged { reason: "a name in @0 can't be decoded" }
+}

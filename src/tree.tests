@@ -135,3 +135,45 @@ test "a tree that grows large agrees with the model" {
     if round % 50 == 0 { expect_agreement(model) }
   }
 }
+
+// A store with these entries, written as they are. Its checksums are right even if they're no tree.
+fn store_with(written: [Entry]) -> BTree {
+  store.create("store")
+  store.change(
+    "store",
+    (edit db) => for entry in written {
+      _ = records.allocate_id(edit db)
+      records.add(edit db, entry)
+    },
+  )
+
+  store.snapshot("store")
+}
+
+fn folder_in(parent: Id, id: Id) -> Entry { Entry { id, kind: :folder, parent, name: "d{id}" } }
+
+test "records that form a loop are reported, and nothing is moved into them" {
+  size = each(1, 2, 5)
+  in_loop = List.filled_by(size, index => folder_in((index + 1) % size + 1, index + 1))
+  var db = store_with(in_loop + [folder_in(root, size + 1)])
+
+  expect path_of(edit db, 1) fails Damaged(damage) and damage.reason.ends_with("is inside itself")
+  expect move(edit db, Address { start: size + 1 }, Address { start: 1 }, none) fails Damaged { .. }
+}
+
+test "a chain that has every id given so far isn't taken for a loop" {
+  var db = store_with([folder_in(root, 1), folder_in(1, 2), folder_in(2, 3)])
+  expect path_of(edit db, 3) == "/d1/d2/d3"
+}
+
+test "a parent that has no record is reported" {
+  var db = store_with([folder_in(7, 1)])
+  expect path_of(edit db, 1) fails Damaged { reason: "@7 has no record" }
+}
+
+test "a walk reports an index that leads back to a folder that it's in" {
+  var db = store_with([folder_in(root, 1), folder_in(1, 2), folder_in(2, 1)])
+  var walk = Walk(edit db, root)
+  for id in [1, 2] { expect walk.next(edit db)?.id == id }
+  expect walk.next(edit db) fails Damaged { reason: "the index leads to @1 more than once" }
+}

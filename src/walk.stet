@@ -2,12 +2,17 @@
 // own stack, so a tree can be of any depth.
 import ./btree { BTree }
 import ./entries { Entry, Id }
+import ./nodes { Damaged }
 import ./records
 
 data Pending { entry: Entry, parent_path_size: Int }
 
 // `path` is the path of the entry that `next` last returned, from the folder where the walk began.
-pub type Walk { pub readonly path: Text = "", pending: List<Pending> = [] }
+pub type Walk {
+  pub readonly path: Text = "",
+  pending: List<Pending> = [],
+  entered: Set<Id> = Set(),
+}
 
 pub fn Walk.new(edit db: BTree, folder: Id) -> Walk {
   var walk = Walk {}
@@ -16,6 +21,11 @@ pub fn Walk.new(edit db: BTree, folder: Id) -> Walk {
 }
 
 fn Walk.enter(edit self, edit db: BTree, folder: Id) {
+  // Without this, a loop in a damaged index would be listed forever.
+  if not @entered.add(folder) {
+    fail Damaged { reason: "the index leads to @{folder} more than once" }
+  }
+
   var children = records.children(edit db, folder)
   while children.pop() is some(entry) {
     @pending.push(Pending { entry, parent_path_size: @path.size })
