@@ -7,7 +7,35 @@ import ./nodes { Extent, Link, Node }
 const split_weight = 4096
 const merge_weight = split_weight / 4
 
-pub type BTree { root: Link, reader: nodes.Reader }
+pub type BTree {
+  root: Link,
+  reader: nodes.Reader,
+  pub readonly writes: ProofOnly<List<Write>> = proof_only([]),  // Those since it was opened.
+}
+
+// A key that was put, or that was removed if there's no value.
+pub data Write { key: List<u8>, value: List<u8>? }
+
+pub type Contents = SpecMap<List<u8>, List<u8>>
+
+// What the tree should hold now, if it held `saved` when it was opened.
+pub spec fn BTree.contents(self, saved: Contents) -> Contents { replay(saved, @writes) }
+
+spec fn replay(saved: Contents, writes: [Write]) -> Contents {
+  last = writes.last() else return saved
+  earlier = replay(saved, writes[..writes.size - 1])
+  if last.value is some(value) {
+    earlier.with_entry(last.key, value)
+  } else {
+    earlier.without(last.key)
+  }
+}
+
+// Whether every lookup so far has answered as a map would that began as `saved`. The proofs about
+// entries take this as given, and btree.tests tests it.
+pub spec fn acts_as_map(saved: Contents) -> Bool {
+  every BTree.get(tree, key) returned value { value == tree.contents(saved).get(key) }
+}
 
 // A tree that has never been written has no root.
 pub fn BTree.new(take file: io.File, root: Extent?) -> BTree {
@@ -88,6 +116,11 @@ fn scan_in<E>(
 
 // Adds the key, or replaces its value.
 pub fn BTree.put(edit self, key: [u8], value: [u8]) {
+  claim every saved: Contents {
+    @contents(saved) == (old self).contents(saved).with_entry(key, value)
+  }
+
+  @writes = proof_only(@writes + [Write { key, value }])
   put_beneath(edit @root, @reader, key, value)
 
   if is_too_large(@root.node()) {
@@ -130,6 +163,9 @@ fn split_child(edit branch: Node, index: Int) {
 
 // Removes the key, if it's there.
 pub fn BTree.remove(edit self, key: [u8]) {
+  claim every saved: Contents { @contents(saved) == (old self).contents(saved).without(key) }
+
+  @writes = proof_only(@writes + [Write { key, value: none }])
   remove_beneath(edit @root, @reader, key)
   if @root.node().children.size == 1 { @root = @root.node().children.remove(0) }
 }

@@ -5,8 +5,10 @@
 //     n                 the next id
 //
 // No key or value has a path in it, which is why moving a folder doesn't touch what's beneath it.
+part tables
+
 import bytes { Bytes }
-import ./btree { BTree }
+import ./btree { BTree, Contents, acts_as_map }
 import ./entries { Entry, Id, Kind, Name, root }
 import ./nodes { Damaged }
 
@@ -20,6 +22,8 @@ const id_key_size = 9
 
 // Ids are big-endian, so that new entries are next to each other.
 fn id_key(tag: u8, id: Id) -> [u8; id_key_size] {
+  claim result == [tag] + big_endian_bytes(id, 8)
+
   var key = [tag; id_key_size]
   key.store_be64(1, u64(id))
   key
@@ -36,6 +40,10 @@ fn decode_child(parent: Id, name: Name, value: [u8]) -> Entry {
 
 pub fn entry(edit db: BTree, id: Id) -> Entry? {
   claim if succeeds and result is some(found) { found.id == id }
+  claim db.writes == old db.writes
+  claim every saved: Contents {
+    if succeeds and acts_as_map(saved) { result == tables(db, saved).entry(id) }
+  }
 
   value = try db.get(id_key('e', id))
   saved = bytes.try_decode<SavedEntry>(value) else fail unreadable("@{id}")
@@ -43,6 +51,11 @@ pub fn entry(edit db: BTree, id: Id) -> Entry? {
 }
 
 pub fn child(edit db: BTree, parent: Id, name: Name) -> Entry? {
+  claim db.writes == old db.writes
+  claim every saved: Contents {
+    if succeeds and acts_as_map(saved) { result == tables(db, saved).child(parent, name) }
+  }
+
   decode_child(parent, name, try db.get(child_key(parent, name)))
 }
 
@@ -71,12 +84,20 @@ pub fn has_children(edit db: BTree, parent: Id) -> Bool {
 fn name_in(key: [u8]) -> Name? { Name.of(try key[id_key_size..].utf8()) }
 
 pub fn add(edit db: BTree, new: Entry) {
+  claim every saved: Contents {
+    if succeeds { adds(tables(old db, saved), tables(db, saved), new) }
+  }
+
   Entry { id, kind, parent, name } = new
   db.put(id_key('e', id), bytes.encode(SavedEntry { kind, parent, name }))
   db.put(child_key(parent, name), bytes.encode(SavedChild { id, kind }))
 }
 
 pub fn remove(edit db: BTree, gone: Entry) {
+  claim every saved: Contents {
+    if succeeds { removes(tables(old db, saved), tables(db, saved), gone) }
+  }
+
   db.remove(id_key('e', gone.id))
   db.remove(child_key(gone.parent, gone.name))
 }
@@ -95,12 +116,23 @@ pub fn counts(edit db: BTree) -> (Int, Int) {
 
 // Every id below this one has been given out, though its entry may have been deleted since.
 pub fn next_id(edit db: BTree) -> Id {
+  claim db.writes == old db.writes
+  claim every saved: Contents {
+    if succeeds and acts_as_map(saved) { result == tables(db, saved).next_id() }
+  }
+
   value = db.get(next_id_key) else return root + 1
   bytes.try_decode<Id>(value) else fail unreadable("the next id")
 }
 
 pub fn allocate_id(edit db: BTree) -> Id {
+  claim every saved: Contents {
+    if succeeds and acts_as_map(saved) {
+      allocates(tables(old db, saved), tables(db, saved), result)
+    }
+  }
+
   id = next_id(edit db)
-  db.put(next_id_key, bytes.encode(id + 1))
+  db.put(next_id_key, bytes.encode<Id>(id + 1))
   id
 }
