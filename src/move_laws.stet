@@ -1,84 +1,105 @@
 // What the rule in moves.stet means for the whole tree, proved for trees of any size and shape.
 //
-// A Tree here is the table of records by id. These proofs take it as given that the facts in a
-// Destination were looked up correctly, and that the moved record is the only one that's rewritten.
+// These laws are about a Destination whose facts are right, and tree.stet proves that it looks up
+// such a one.
 import ./entries { Entry, Id, Name, root }
 import ./moves { Destination, moved, obstacle }
-
-pub type Tree = Map<Id, Entry>
+import ./records { Tables }
 
 // Whether `id` is found at this path from the root.
-pub spec fn is_at(tree: Tree, path: [Name], id: Id) -> Bool {
+pub spec fn is_at(tree: Tables, path: [Name], id: Id) -> Bool {
   if path.size == 0 { return id == root }
   id != root
-    and tree.has(id)
-    and tree[id].name == path[path.size - 1]
-    and is_at(tree, path[..path.size - 1], tree[id].parent)
+    and tree.entry(id) is some(entry)
+    and entry.name == path[path.size - 1]
+    and is_at(tree, path[..path.size - 1], entry.parent)
 }
+
+spec fn parent_of(tree: Tables, id: Id) -> Id { tree.entry(id)?.parent else root }
 
 pub spec fn is_within(path: [Name], top: [Name]) -> Bool {
   top.size <= path.size and path[..top.size] == top
 }
 
-pub spec fn has_unique_names(tree: Tree) -> Bool {
-  every id, entry in tree {
-    every other_id, other in tree {
-      if entry.parent == other.parent and entry.name == other.name { id == other_id }
+pub spec fn has_unique_names(tree: Tables) -> Bool {
+  every id: Id {
+    every other_id: Id {
+      if tree.entry(id) is some(entry)
+          and tree.entry(other_id) is some(other)
+          and entry.parent == other.parent
+          and entry.name == other.name {
+        id == other_id
+      }
     }
   }
 }
 
-pub spec fn is_lineage(tree: Tree, lineage: [Entry]) -> Bool {
+// Whether each of these is the record of the one before's parent, and the last one is in `top`.
+pub spec fn is_lineage(tree: Tables, lineage: [Entry], top: Id) -> Bool {
   every i in 0..lineage.size {
     lineage[i].id != root
-      and tree.get(lineage[i].id) == lineage[i]
-      and lineage[i].parent == if i + 1 < lineage.size { lineage[i + 1].id } else { root }
+      and tree.entry(lineage[i].id) == lineage[i]
+      and lineage[i].parent == if i + 1 < lineage.size { lineage[i + 1].id } else { top }
+  }
+}
+
+// Whether the lineage goes all the way to the root, and the occupant is what the index has there.
+pub spec fn is_looked_up(tree: Tables, to: Destination) -> Bool {
+  is_lineage(tree, to.lineage, root) and to.occupant == tree.child(to.folder(), to.name)?.id
+}
+
+// Whether an entry other than `id` has this name in the folder.
+pub spec fn is_taken(tree: Tables, folder: Id, name: Name, id: Id) -> Bool {
+  any other_id: Id {
+    other_id != id
+      and tree.entry(other_id) is some(other)
+      and other.parent == folder
+      and other.name == name
   }
 }
 
 // A request to move `entry`, which is at `old_path`, into the folder at `folder_path`.
-pub data Request { entry: Entry, old_path: List<Name>, to: Destination, folder_path: List<Name> }
+pub spec data Request {
+  entry: Entry,
+  old_path: List<Name>,
+  to: Destination,
+  folder_path: List<Name>,
+}
 
-pub spec fn is_true_of(request: Request, tree: Tree) -> Bool {
+pub spec fn is_true_of(request: Request, tree: Tables) -> Bool {
   to = request.to
   request.entry.id != root
-    and tree.get(request.entry.id) == request.entry
+    and tree.entry(request.entry.id) == request.entry
     and is_at(tree, request.old_path, request.entry.id)
     and is_at(tree, request.folder_path, to.folder())
-    and is_lineage(tree, to.lineage)
-    and (if to.occupant is some(id) { tree.has(id) })
-    and every id, other in tree {
-      (to.occupant == id) == (other.parent == to.folder() and other.name == to.name)
-    }
+    and is_looked_up(tree, to)
+    and tree.are_in_step()
 }
 
 // The rule allowed the request, and `after` is `before` with the moved record in it.
-pub spec fn is_allowed_move(request: Request, before: Tree, after: Tree) -> Bool {
+pub spec fn is_allowed_move(request: Request, before: Tables, after: Tables) -> Bool {
   has_unique_names(before)
     and is_true_of(request, before)
     and obstacle(request.entry, request.to) is none
     and every id: Id {
-      after.get(id)
-        == if id == request.entry.id { moved(request.entry, request.to) } else { before.get(id) }
+      after.entry(id)
+        == if id == request.entry.id { moved(request.entry, request.to) } else { before.entry(id) }
     }
 }
 
-pub proof fn names_stay_unique(request: Request, before: Tree, after: Tree) {
+pub proof fn names_stay_unique(request: Request, before: Tables, after: Tables) {
   require is_allowed_move(request, before, after)
   claim has_unique_names(after)
 }
 
 // A move is refused just when the folder is the entry or is beneath it, or another has the name.
-pub proof fn refusals_are_exact(request: Request, tree: Tree) {
+pub proof fn refusals_are_exact(request: Request, tree: Tables) {
   require has_unique_names(tree), is_true_of(request, tree)
   claim (obstacle(request.entry, request.to) == :inside_itself)
     == is_within(request.folder_path, request.old_path)
   claim if not is_within(request.folder_path, request.old_path) {
-    (obstacle(request.entry, request.to) == :name_taken) == any id, other in tree {
-      id != request.entry.id
-        and other.parent == request.to.folder()
-        and other.name == request.to.name
-    }
+    (obstacle(request.entry, request.to) == :name_taken)
+      == is_taken(tree, request.to.folder(), request.to.name, request.entry.id)
   }
 
   lineage_matches_path(request, tree, 0, request.folder_path)
@@ -86,7 +107,13 @@ pub proof fn refusals_are_exact(request: Request, tree: Tree) {
 
 // What was beneath the entry is at its new path, and everything else is where it was. So whatever
 // could be reached from the root still can be, which rules out a cycle.
-pub proof fn subtree_follows(request: Request, before: Tree, after: Tree, path: [Name], id: Id) {
+pub proof fn subtree_follows(
+  request: Request,
+  before: Tables,
+  after: Tables,
+  path: [Name],
+  id: Id,
+) {
   require is_allowed_move(request, before, after), is_at(before, path, id)
   claim if is_within(path, request.old_path) {
     is_at(after, request.folder_path + [request.to.name] + path[request.old_path.size..], id)
@@ -104,12 +131,18 @@ pub proof fn subtree_follows(request: Request, before: Tree, after: Tree, path: 
     outside_stays(request, before, after, request.folder_path, request.to.folder())
   } else {
     if id == request.entry.id { one_path_per_id(before, path, request.old_path, id) }
-    subtree_follows(request, before, after, path[..path.size - 1], before[id].parent)
+    subtree_follows(request, before, after, path[..path.size - 1], parent_of(before, id))
   }
 }
 
 // Unless the entry was moved to where it already was, nothing is at or beneath its old path.
-pub proof fn old_path_is_empty(request: Request, before: Tree, after: Tree, path: [Name], id: Id) {
+pub proof fn old_path_is_empty(
+  request: Request,
+  before: Tables,
+  after: Tables,
+  path: [Name],
+  id: Id,
+) {
   require is_allowed_move(request, before, after), is_within(path, request.old_path)
   require request.folder_path + [request.to.name] != request.old_path
   claim not is_at(after, path, id)
@@ -117,29 +150,29 @@ pub proof fn old_path_is_empty(request: Request, before: Tree, after: Tree, path
   if not is_at(after, path, id) { return }
   parent_path = path[..path.size - 1]
   if path.size > request.old_path.size {
-    old_path_is_empty(request, before, after, parent_path, after[id].parent)
+    old_path_is_empty(request, before, after, parent_path, parent_of(after, id))
   } else {
     names_stay_unique(request, before, after)
     outside_stays(request, before, after, parent_path, request.entry.parent)
-    one_id_per_path(after, parent_path, after[id].parent, request.entry.parent)
+    one_id_per_path(after, parent_path, parent_of(after, id), request.entry.parent)
     if id == request.entry.id {
       one_path_per_id(before, parent_path, request.folder_path, request.entry.parent)
     }
   }
 }
 
-proof fn outside_stays(request: Request, before: Tree, after: Tree, path: [Name], id: Id) {
+proof fn outside_stays(request: Request, before: Tables, after: Tables, path: [Name], id: Id) {
   require is_allowed_move(request, before, after), is_at(before, path, id)
   require not is_within(path, request.old_path)
   claim is_at(after, path, id)
 
   if path.size == 0 { return }
   if id == request.entry.id { one_path_per_id(before, path, request.old_path, id) }
-  outside_stays(request, before, after, path[..path.size - 1], before[id].parent)
+  outside_stays(request, before, after, path[..path.size - 1], parent_of(before, id))
 }
 
 // `path` is the path of the lineage's entry at `index`, or of the root once the lineage has ended.
-proof fn lineage_matches_path(request: Request, tree: Tree, index: Int, path: [Name]) {
+proof fn lineage_matches_path(request: Request, tree: Tables, index: Int, path: [Name]) {
   require has_unique_names(tree), is_true_of(request, tree), 0 <= index <= request.to.lineage.size
   require is_at(
     tree,
@@ -156,20 +189,20 @@ proof fn lineage_matches_path(request: Request, tree: Tree, index: Int, path: [N
   lineage_matches_path(request, tree, index + 1, path[..path.size - 1])
 }
 
-proof fn one_path_per_id(tree: Tree, path: [Name], other: [Name], id: Id) {
+proof fn one_path_per_id(tree: Tables, path: [Name], other: [Name], id: Id) {
   require is_at(tree, path, id), is_at(tree, other, id)
   claim path == other
 
   if id != root {
-    one_path_per_id(tree, path[..path.size - 1], other[..other.size - 1], tree[id].parent)
+    one_path_per_id(tree, path[..path.size - 1], other[..other.size - 1], parent_of(tree, id))
   }
 }
 
-proof fn one_id_per_path(tree: Tree, path: [Name], id: Id, other: Id) {
+proof fn one_id_per_path(tree: Tables, path: [Name], id: Id, other: Id) {
   require has_unique_names(tree), is_at(tree, path, id), is_at(tree, path, other)
   claim id == other
 
   if path.size > 0 {
-    one_id_per_path(tree, path[..path.size - 1], tree[id].parent, tree[other].parent)
+    one_id_per_path(tree, path[..path.size - 1], parent_of(tree, id), parent_of(tree, other))
   }
 }

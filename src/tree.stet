@@ -1,9 +1,10 @@
 // The operations on the tree of folders and files.
-import ./btree { BTree }
+import ./btree { BTree, Contents, acts_as_map }
 import ./entries { Address, Entry, Id, Kind, Name, root }
+import ./move_laws { is_lineage, is_looked_up }
 import ./moves { Destination }
 import ./nodes { Damaged }
-import ./records
+import ./records { tables }
 import ./walk { Walk }
 
 pub type Refusal =
@@ -69,10 +70,19 @@ fn lineage(edit db: BTree, id: Id) -> List<Entry> {
     (if result.is_empty() { root } else { result[0].id }) == id
   }
 
+  claim db.writes == old db.writes
+  claim every saved: Contents {
+    if succeeds and acts_as_map(saved) { is_lineage(tables(db, saved), result, root) }
+  }
+
   ids_given = records.next_id(edit db)
   var found = List<Entry>(), next = id
   while next != root {
     invariant (if found.is_empty() { next } else { found[0].id }) == id
+    invariant db.writes == old db.writes
+    invariant every saved: Contents {
+      if acts_as_map(saved) { is_lineage(tables(db, saved), found, next) }
+    }
 
     if found.size >= ids_given { fail Damaged { reason: "@{next} is inside itself" } }
     entry = existing_entry(edit db, next)
@@ -128,6 +138,13 @@ fn relocate(edit db: BTree, entry: Entry, folder: Id, name: Name) {
     last moves.obstacle(entry, place) returned none
       and place.folder() == folder
       and place.name == name
+  }
+
+  // The rule is told the truth about the place.
+  claim before moves.obstacle(_, place) {
+    every saved: Contents {
+      if acts_as_map(saved) { is_looked_up(tables(old db, saved), place) }
+    }
   }
 
   claim never uses BTree.put except [records.add]
