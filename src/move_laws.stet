@@ -5,33 +5,8 @@
 import ./entries { Entry, Id, Name, root }
 import ./moves { Destination, moved, obstacle }
 import ./records { Tables }
-
-// Whether `id` is found at this path from the root.
-pub spec fn is_at(tree: Tables, path: [Name], id: Id) -> Bool {
-  if path.size == 0 { return id == root }
-  id != root
-    and tree.entry(id) is some(entry)
-    and entry.name == path[path.size - 1]
-    and is_at(tree, path[..path.size - 1], entry.parent)
-}
-
-spec fn parent_of(tree: Tables, id: Id) -> Id { tree.entry(id)?.parent else root }
-
-pub spec fn is_within(path: [Name], top: [Name]) -> Bool {
-  top.size <= path.size and path[..top.size] == top
-}
-
-pub spec fn has_unique_names(tree: Tables) -> Bool {
-  every id: Id {
-    every other_id: Id {
-      if tree.entry(id) is some(entry)
-          and tree.entry(other_id) is some(other)
-          and entry.parent == other.parent
-          and entry.name == other.name {
-        id == other_id
-      }
-    }
-  }
+import ./tree_laws {
+  has_unique_names, is_at, is_within, one_id_per_path, one_path_per_id, parent_of,
 }
 
 // Whether each of these is the record of the one before's parent, and the last one is in `top`.
@@ -187,22 +162,4 @@ proof fn lineage_matches_path(request: Request, tree: Tables, index: Int, path: 
   if id == request.entry.id { one_path_per_id(tree, path, request.old_path, id) }
   if path == request.old_path { one_id_per_path(tree, path, id, request.entry.id) }
   lineage_matches_path(request, tree, index + 1, path[..path.size - 1])
-}
-
-proof fn one_path_per_id(tree: Tables, path: [Name], other: [Name], id: Id) {
-  require is_at(tree, path, id), is_at(tree, other, id)
-  claim path == other
-
-  if id != root {
-    one_path_per_id(tree, path[..path.size - 1], other[..other.size - 1], parent_of(tree, id))
-  }
-}
-
-proof fn one_id_per_path(tree: Tables, path: [Name], id: Id, other: Id) {
-  require has_unique_names(tree), is_at(tree, path, id), is_at(tree, path, other)
-  claim id == other
-
-  if path.size > 0 {
-    one_id_per_path(tree, path[..path.size - 1], parent_of(tree, id), parent_of(tree, other))
-  }
 }

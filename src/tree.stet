@@ -4,7 +4,8 @@ import ./entries { Address, Entry, Id, Kind, Name, root }
 import ./move_laws { is_lineage, is_looked_up }
 import ./moves { Destination }
 import ./nodes { Damaged }
-import ./records { tables }
+import ./records { Tables, tables }
+import ./tree_laws { follow, has_created, is_folder, is_sound, locate, locate_folder, starts_sound }
 import ./walk { Walk }
 
 pub type Refusal =
@@ -31,15 +32,61 @@ pub fn Refusal.message(self) -> Text {
 // What an address leads to, which unlike an Entry may be the root.
 pub data Target { id: Id, kind: Kind }
 
+spec fn Target.is_in(self, tree: Tables) -> Bool {
+  if @id == root { @kind is :folder } else { tree.entry(@id)?.kind == @kind }
+}
+
 // Follows an address, one name at a time.
 pub fn resolve(edit db: BTree, address: Address) -> Target {
+  claim db.writes == old db.writes
+  claim every saved: Contents {
+    if succeeds and starts_sound(db, saved) {
+      locate(tables(db, saved), address) == result.id and result.is_in(tables(db, saved))
+    }
+  }
+
+  claim every saved: Contents {
+    if fails Refusal(_) and acts_as_map(saved) { locate(tables(db, saved), address) is none }
+  }
+
+  prove every saved: Contents {
+    every size in 0..=address.names.size {
+      if follow(tables(db, saved), address.start, address.names[..size]) is none {
+        locate(tables(db, saved), address) is none
+      }
+    }
+  } by {
+    tree_laws.nothing_is_beneath_what_is_missing(
+      tables(db, saved),
+      address.start,
+      address.names,
+      size,
+    )
+  }
+
+  prove every saved: Contents {
+    follow(tables(db, saved), address.start, address.names[..0])
+      == follow(tables(db, saved), address.start, [])
+  }
+
   var target = Target { id: root, kind: :folder }
   if address.start != root {
     start = records.entry(edit db, address.start) else fail Refusal.missing(address)
     target = Target { id: start.id, kind: start.kind }
   }
 
-  for name in address.names {
+  for done, name in address.names {
+    invariant db.writes == old db.writes
+    invariant every saved: Contents {
+      if acts_as_map(saved) {
+        follow(tables(db, saved), address.start, address.names[..done]) == target.id
+      }
+    }
+
+    invariant every saved: Contents {
+      if starts_sound(db, saved) { target.is_in(tables(db, saved)) }
+    }
+
     child = records.child(edit db, target.id, name) else fail Refusal.missing(address)
     target = Target { id: child.id, kind: child.kind }
   }
@@ -48,6 +95,14 @@ pub fn resolve(edit db: BTree, address: Address) -> Target {
 }
 
 pub fn resolve_folder(edit db: BTree, address: Address) -> Id {
+  claim db.writes == old db.writes
+  claim every saved: Contents {
+    if starts_sound(db, saved) {
+      (if succeeds { locate_folder(tables(db, saved), address) == result })
+        and (if fails Refusal(_) { locate_folder(tables(db, saved), address) is none })
+    }
+  }
+
   target = resolve(edit db, address)
   if target.kind is not :folder { fail Refusal.not_folder(address) }
   target.id
@@ -97,15 +152,58 @@ pub fn path_of(edit db: BTree, id: Id) -> Text {
   "{Address { names: lineage(edit db, id).reversed().map(entry => entry.name) }}"
 }
 
+// The entry that creating this address would add, unless there's a reason to refuse it.
+spec fn new_entry(tree: Tables, address: Address, kind: Kind) -> Entry? {
+  name = try address.names.last()
+  parent = try follow(tree, address.start, address.names[..address.names.size - 1])
+  id = try tree.next_id()
+  if is_folder(tree, parent) and tree.child(parent, name) is none {
+    Entry { id, kind, parent, name }
+  } else {
+    none
+  }
+}
+
 // Adds an empty folder or a file at this address, and returns its id.
 pub fn create(edit db: BTree, address: Address, kind: Kind) -> Id {
+  claim every saved: Contents {
+    before = tables(old db, saved)
+    after = tables(db, saved)
+    if succeeds and starts_sound(old db, saved) {
+      new_entry(before, address, kind) is some(new)
+        and new.id == result
+        and has_created(before, after, new)
+        and is_sound(after)
+    }
+  }
+
+  claim if fails Refusal(_) { db.writes == old db.writes }
+  claim every saved: Contents {
+    if fails Refusal(_) and starts_sound(old db, saved) {
+      new_entry(tables(old db, saved), address, kind) is none
+    }
+  }
+
   var folder = copy address
   name = folder.names.pop() else fail Refusal.unnamed
   parent = resolve_folder(edit db, folder)
   if records.child(edit db, parent, name) is not none { fail Refusal.name_taken(name) }
 
   id = records.allocate_id(edit db)
-  records.add(edit db, Entry { id, kind, parent, name })
+  spec allocated = db
+  new = Entry { id, kind, parent, name }
+  records.add(edit db, new)
+  prove every saved: Contents {
+    if starts_sound(old db, saved) { is_sound(tables(db, saved)) }
+  } by {
+    tree_laws.creating_keeps_sound(
+      tables(old db, saved),
+      tables(allocated, saved),
+      tables(db, saved),
+      new,
+    )
+  }
+
   id
 }
 
