@@ -6,7 +6,8 @@ import ./entries { Entry, Id, Name, root }
 import ./moves { Destination, moved, obstacle }
 import ./records { Tables }
 import ./tree_laws {
-  has_unique_names, is_at, is_within, one_id_per_path, one_path_per_id, parent_of,
+  Route, has_unique_names, is_at, is_folder, is_reachable, is_sound, is_within, one_id_per_path,
+  one_path_per_id, parent_of, reaches, siblings_differ,
 }
 
 // Whether each of these is the record of the one before's parent, and the last one is in `top`.
@@ -30,6 +31,111 @@ pub spec fn is_taken(tree: Tables, folder: Id, name: Name, id: Id) -> Bool {
       and tree.entry(other_id) is some(other)
       and other.parent == folder
       and other.name == name
+  }
+}
+
+// Whether the folder is the entry `id`, or is beneath it.
+pub spec fn is_inside(tree: Tables, folder: Id, id: Id) -> Bool {
+  any top: Route {
+    any route: Route {
+      is_at(tree, top.names, id)
+        and is_at(tree, route.names, folder)
+        and is_within(route.names, top.names)
+    }
+  }
+}
+
+// The entry at its new place, unless the spec says to refuse the move.
+pub spec fn placed(tree: Tables, entry: Entry, folder: Id, name: Name) -> Entry? {
+  if is_inside(tree, folder, entry.id) or is_taken(tree, folder, name, entry.id) { return none }
+  Entry { ..entry, parent: folder, name }
+}
+
+// What was at or beneath `from` is now at or beneath `to`, and the rest is where it was. Nothing is
+// left at or beneath `from`, unless the two are the same.
+pub spec fn has_new_paths(before: Tables, after: Tables, from: [Name], to: [Name]) -> Bool {
+  every route: Route {
+    every id: Id {
+      path = route.names
+      if is_within(path, from) {
+        (if is_at(before, path, id) { is_at(after, to + path[from.size..], id) })
+          and (to == from or not is_at(after, path, id))
+      } else {
+        not is_at(before, path, id) or is_at(after, path, id)
+      }
+    }
+  }
+}
+
+// `after` is `before` with the one record replaced by `new`, and all that's beneath it has
+// followed.
+pub spec fn has_moved(before: Tables, after: Tables, new: Entry) -> Bool {
+  after.next_id() == before.next_id()
+    and (every id: Id {
+      after.entry(id) == if id == new.id { new } else { before.entry(id) }
+    })
+    and every from: Route {
+      every into: Route {
+        if is_at(before, from.names, new.id) and is_at(before, into.names, new.parent) {
+          has_new_paths(before, after, from.names, into.names + [new.name])
+        }
+      }
+    }
+}
+
+// What a move starts from: a sound tree, one of its entries, and one of its folders.
+pub spec fn can_ask(tree: Tables, entry: Entry, folder: Id) -> Bool {
+  is_sound(tree) and tree.entry(entry.id) == entry and is_folder(tree, folder)
+}
+
+pub proof fn the_rule_is_exact(tree: Tables, entry: Entry, to: Destination) {
+  require can_ask(tree, entry, to.folder()), is_looked_up(tree, to)
+  claim (obstacle(entry, to) is none) == (placed(tree, entry, to.folder(), to.name) is not none)
+
+  siblings_differ(tree)
+  reaches(tree, [], root)
+  prove is_reachable(tree, entry.id) and is_reachable(tree, to.folder())
+  prove every top: Route {
+    every route: Route {
+      if is_at(tree, top.names, entry.id) and is_at(tree, route.names, to.folder()) {
+        (obstacle(entry, to) == :inside_itself) == is_within(route.names, top.names)
+      }
+    }
+  } by {
+    refusals_are_exact(Request { entry, old_path: top.names, to, folder_path: route.names }, tree)
+  }
+}
+
+pub proof fn moving_keeps_sound(
+  before: Tables,
+  removed: Tables,
+  after: Tables,
+  entry: Entry,
+  to: Destination,
+) {
+  require can_ask(before, entry, to.folder()), is_looked_up(before, to), obstacle(entry, to) is none
+  require records.removes(before, removed, entry), records.adds(removed, after, moved(entry, to))
+  claim is_sound(after) and has_moved(before, after, moved(entry, to))
+
+  siblings_differ(before)
+  records.removing_keeps_step(before, removed, entry)
+  records.adding_keeps_step(removed, after, moved(entry, to))
+  reaches(before, [], root)
+  prove is_reachable(before, entry.id) and is_reachable(before, to.folder())
+  prove every from: Route {
+    every into: Route {
+      if is_at(before, from.names, entry.id) and is_at(before, into.names, to.folder()) {
+        has_new_paths(before, after, from.names, into.names + [to.name]) and every id: Id {
+          if is_reachable(before, id) { is_reachable(after, id) }
+        }
+      }
+    }
+  } by {
+    every_path_follows(
+      Request { entry, old_path: from.names, to, folder_path: into.names },
+      before,
+      after,
+    )
   }
 }
 
@@ -133,6 +239,49 @@ pub proof fn old_path_is_empty(
     if id == request.entry.id {
       one_path_per_id(before, parent_path, request.folder_path, request.entry.parent)
     }
+  }
+}
+
+proof fn every_path_follows(request: Request, before: Tables, after: Tables) {
+  require is_allowed_move(request, before, after)
+
+  spec new_path = request.folder_path + [request.to.name]
+  claim has_new_paths(before, after, request.old_path, new_path)
+  claim every id: Id {
+    if is_reachable(before, id) { is_reachable(after, id) }
+  }
+
+  prove every route: Route {
+    every id: Id {
+      if is_at(before, route.names, id) {
+        is_reachable(after, id)
+          and is_at(
+            after,
+            if is_within(route.names, request.old_path) {
+              new_path + route.names[request.old_path.size..]
+            } else {
+              route.names
+            },
+            id,
+          )
+      }
+    }
+  } by {
+    subtree_follows(request, before, after, route.names, id)
+    reaches(after, route.names, id)
+    if is_within(route.names, request.old_path) {
+      reaches(after, new_path + route.names[request.old_path.size..], id)
+    }
+  }
+
+  prove every route: Route {
+    every id: Id {
+      if is_within(route.names, request.old_path) and new_path != request.old_path {
+        not is_at(after, route.names, id)
+      }
+    }
+  } by {
+    old_path_is_empty(request, before, after, route.names, id)
   }
 }
 

@@ -1,11 +1,13 @@
 // The operations on the tree of folders and files.
 import ./btree { BTree, Contents, acts_as_map }
 import ./entries { Address, Entry, Id, Kind, Name, root }
-import ./move_laws { is_lineage, is_looked_up }
+import ./move_laws { can_ask, has_moved, is_lineage, is_looked_up, placed }
 import ./moves { Destination }
 import ./nodes { Damaged }
 import ./records { Tables, tables }
-import ./tree_laws { follow, has_created, is_folder, is_sound, locate, locate_folder, starts_sound }
+import ./tree_laws {
+  follow, has_created, is_folder, is_sound, locate, locate_entry, locate_folder, starts_sound,
+}
 import ./walk { Walk }
 
 pub type Refusal =
@@ -109,6 +111,14 @@ pub fn resolve_folder(edit db: BTree, address: Address) -> Id {
 }
 
 fn resolve_entry(edit db: BTree, address: Address) -> Entry {
+  claim db.writes == old db.writes
+  claim every saved: Contents {
+    if starts_sound(db, saved) {
+      (if succeeds { locate_entry(tables(db, saved), address) == result })
+        and (if fails Refusal(_) { locate_entry(tables(db, saved), address) is none })
+    }
+  }
+
   id = resolve(edit db, address).id
   if id == root { fail Refusal.is_root }
   existing_entry(edit db, id)
@@ -207,8 +217,33 @@ pub fn create(edit db: BTree, address: Address, kind: Kind) -> Id {
   id
 }
 
+// The record that a move would write, unless there's a reason to refuse it.
+spec fn moved_entry(tree: Tables, source: Address, folder: Address, name: Name?) -> Entry? {
+  entry = try locate_entry(tree, source)
+  parent = try locate_folder(tree, folder)
+  placed(tree, entry, parent, name else entry.name)
+}
+
+spec fn renamed_entry(tree: Tables, source: Address, name: Name) -> Entry? {
+  entry = try locate_entry(tree, source)
+  placed(tree, entry, entry.parent, name)
+}
+
 // Moves an entry, and so all that's beneath it, into a folder. It keeps its name if none is given.
 pub fn move(edit db: BTree, source: Address, folder: Address, name: Name?) {
+  claim if fails Refusal(_) { db.writes == old db.writes }
+  claim every saved: Contents {
+    before = tables(old db, saved)
+    after = tables(db, saved)
+    if starts_sound(old db, saved) {
+      if moved_entry(before, source, folder, name) is some(new) {
+        not fails Refusal(_) and (if succeeds { has_moved(before, after, new) and is_sound(after) })
+      } else {
+        fails
+      }
+    }
+  }
+
   claim never uses BTree.put except [relocate]
   claim never uses BTree.remove except [relocate]
   claim relocate.calls.size <= 1
@@ -218,6 +253,19 @@ pub fn move(edit db: BTree, source: Address, folder: Address, name: Name?) {
 }
 
 pub fn rename(edit db: BTree, source: Address, name: Name) {
+  claim if fails Refusal(_) { db.writes == old db.writes }
+  claim every saved: Contents {
+    before = tables(old db, saved)
+    after = tables(db, saved)
+    if starts_sound(old db, saved) {
+      if renamed_entry(before, source, name) is some(new) {
+        not fails Refusal(_) and (if succeeds { has_moved(before, after, new) and is_sound(after) })
+      } else {
+        fails
+      }
+    }
+  }
+
   claim never uses BTree.put except [relocate]
   claim never uses BTree.remove except [relocate]
   claim relocate.calls.size <= 1
@@ -227,6 +275,19 @@ pub fn rename(edit db: BTree, source: Address, name: Name) {
 }
 
 fn relocate(edit db: BTree, entry: Entry, folder: Id, name: Name) {
+  claim if fails Refusal(_) { db.writes == old db.writes }
+  claim every saved: Contents {
+    before = tables(old db, saved)
+    after = tables(db, saved)
+    if starts_sound(old db, saved) and can_ask(before, entry, folder) {
+      if placed(before, entry, folder, name) is some(new) {
+        not fails Refusal(_) and (if succeeds { has_moved(before, after, new) and is_sound(after) })
+      } else {
+        fails
+      }
+    }
+  }
+
   // Nothing is written unless the rule allows it, and then only this entry, at its new place.
   claim before records.remove(_, gone) {
     gone == entry and last moves.obstacle(entry, _) returned none
@@ -255,6 +316,15 @@ fn relocate(edit db: BTree, entry: Entry, folder: Id, name: Name) {
 
   occupant = records.child(edit db, folder, name)?.id
   to = Destination { lineage: lineage(edit db, folder), name, occupant }
+  prove every saved: Contents {
+    if acts_as_map(saved) and can_ask(tables(db, saved), entry, folder) {
+      (moves.obstacle(entry, to) is none)
+        == (placed(tables(db, saved), entry, folder, name) is not none)
+    }
+  } by {
+    move_laws.the_rule_is_exact(tables(db, saved), entry, to)
+  }
+
   match moves.obstacle(entry, to) {
     some(:inside_itself) => fail Refusal.inside_itself
     some(:name_taken) => fail Refusal.name_taken(name)
@@ -262,7 +332,22 @@ fn relocate(edit db: BTree, entry: Entry, folder: Id, name: Name) {
   }
 
   records.remove(edit db, entry)
+  spec removed = db
   records.add(edit db, moves.moved(entry, to))
+  prove every saved: Contents {
+    if acts_as_map(saved) and can_ask(tables(old db, saved), entry, folder) {
+      is_sound(tables(db, saved))
+        and has_moved(tables(old db, saved), tables(db, saved), moves.moved(entry, to))
+    }
+  } by {
+    move_laws.moving_keeps_sound(
+      tables(old db, saved),
+      tables(removed, saved),
+      tables(db, saved),
+      entry,
+      to,
+    )
+  }
 }
 
 pub fn delete(edit db: BTree, address: Address, is_recursive: Bool) {

@@ -72,6 +72,11 @@ pub spec fn locate(tree: Tables, address: Address) -> Id? {
   follow(tree, address.start, address.names)
 }
 
+pub spec fn locate_entry(tree: Tables, address: Address) -> Entry? {
+  id = try locate(tree, address)
+  tree.entry(id)
+}
+
 pub spec fn locate_folder(tree: Tables, address: Address) -> Id? {
   id = try locate(tree, address)
   if is_folder(tree, id) { id } else { none }
