@@ -6,8 +6,8 @@ import ./entries { Entry, Id, Name, root }
 import ./moves { Destination, moved, obstacle }
 import ./records { Tables }
 import ./tree_laws {
-  Route, has_unique_names, is_at, is_folder, is_reachable, is_sound, is_within, one_id_per_path,
-  one_path_per_id, parent_of, reaches, siblings_differ,
+  Route, has_unique_names, is_at, is_folder, is_inside, is_reachable, is_sound, is_within,
+  one_id_per_path, one_path_per_id, parent_of, reaches, siblings_differ,
 }
 
 // Whether each of these is the record of the one before's parent, and the last one is in `top`.
@@ -31,17 +31,6 @@ pub spec fn is_taken(tree: Tables, folder: Id, name: Name, id: Id) -> Bool {
       and tree.entry(other_id) is some(other)
       and other.parent == folder
       and other.name == name
-  }
-}
-
-// Whether the folder is the entry `id`, or is beneath it.
-pub spec fn is_inside(tree: Tables, folder: Id, id: Id) -> Bool {
-  any top: Route {
-    any route: Route {
-      is_at(tree, top.names, id)
-        and is_at(tree, route.names, folder)
-        and is_within(route.names, top.names)
-    }
   }
 }
 

@@ -61,6 +61,8 @@ pub fn child(edit db: BTree, parent: Id, name: Name) -> Entry? {
 
 // Returns the entries in a folder, in the order of their names' bytes.
 pub fn children(edit db: BTree, parent: Id) -> List<Entry> {
+  claim db.writes == old db.writes
+
   var found = List<Entry>()
   db.scan(id_key('c', parent), (key, value) => {
     name = name_in(key) else fail unreadable("a name in @{parent}")
@@ -72,6 +74,8 @@ pub fn children(edit db: BTree, parent: Id) -> List<Entry> {
 }
 
 pub fn has_children(edit db: BTree, parent: Id) -> Bool {
+  claim db.writes == old db.writes
+
   var is_found = false
   db.scan(id_key('c', parent), (_, _) => {
     is_found = true

@@ -38,3 +38,33 @@ test "a key in the index that doesn't end with a name is reported" {
   db.put(child_key(root, each("", "..", "a/b")), bytes.encode(SavedChild { id: 1, kind: :file }))
   expect children(edit db, root) fails Damaged { reason: "a name in @0 can't be decoded" }
 }
+
+// Ids around a byte's limit, and names that are prefixes of each other or split the B-tree's nodes.
+type Folder = Id where 254 <= it <= 257
+type Word = a | ab | long
+type Step = add(Folder, Word) | remove(u8)
+
+test "a listing has just the children that a lookup finds" (steps: List<Step>) {
+  var db = empty_db(), model = List<Entry>()
+  for step in steps {
+    match step {
+      :add(parent, word) => {
+        name: Name = if word is :long { "x".repeat(900) + "{model.size}" } else { word.name }
+        if child(edit db, parent, name) is not none { continue }
+        new = Entry { id: allocate_id(edit db), kind: :file, parent, name }
+        add(edit db, new)
+        model.push(new)
+      }
+      :remove(choice) => if not model.is_empty() {
+        remove(edit db, model.remove(Int(choice) % model.size))
+      }
+    }
+  }
+
+  for parent in 253..=258 {
+    expected = model.filter(one => one.parent == parent).sorted_by(one => one.name[..])
+    expect children(edit db, parent) == expected
+    expect has_children(edit db, parent) == not expected.is_empty()
+    for one in expected { expect child(edit db, parent, one.name) == one }
+  }
+}

@@ -84,6 +84,27 @@ pub spec fn allocates(before: Tables, after: Tables, id: Id) -> Bool {
     }
 }
 
+pub spec fn Tables.is_listed(self, parent: Id, entry: Entry) -> Bool {
+  @child(parent, entry.name) == entry
+}
+
+pub spec fn Tables.has_children(self, parent: Id) -> Bool {
+  any name: Name { @child(parent, name) is not none }
+}
+
+// Whether every listing so far has had just what the index has for that folder. The proof of a
+// delete takes this as given, and records.tests tests it.
+pub spec fn lists_truly(saved: Contents) -> Bool {
+  (every children(db, parent) returned found {
+    every entry: Entry {
+      found.has(entry) == tables(db, saved).is_listed(parent, entry)
+    }
+  })
+    and every has_children(db, parent) returned is_found {
+      is_found == tables(db, saved).has_children(parent)
+    }
+}
+
 // The index has just the entries that have a record, each under its parent and its name.
 pub spec fn Tables.are_in_step(self) -> Bool {
   (every id: Id {

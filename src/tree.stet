@@ -1,10 +1,11 @@
 // The operations on the tree of folders and files.
 import ./btree { BTree, Contents, acts_as_map }
+import ./delete_laws { has_deleted, is_deleting }
 import ./entries { Address, Entry, Id, Kind, Name, root }
 import ./move_laws { can_ask, has_moved, is_lineage, is_looked_up, placed }
 import ./moves { Destination }
 import ./nodes { Damaged }
-import ./records { Tables, tables }
+import ./records { Tables, lists_truly, tables }
 import ./tree_laws {
   follow, has_created, is_folder, is_sound, locate, locate_entry, locate_folder, starts_sound,
 }
@@ -350,14 +351,85 @@ fn relocate(edit db: BTree, entry: Entry, folder: Id, name: Name) {
   }
 }
 
+// The entry that would be deleted with all beneath it, unless there's a reason to refuse that.
+spec fn deleted_entry(tree: Tables, address: Address, is_recursive: Bool) -> Entry? {
+  entry = try locate_entry(tree, address)
+  if is_recursive or not tree.has_children(entry.id) { entry } else { none }
+}
+
 pub fn delete(edit db: BTree, address: Address, is_recursive: Bool) {
+  claim if fails Refusal(_) { db.writes == old db.writes }
+  claim every saved: Contents {
+    before = tables(old db, saved)
+    after = tables(db, saved)
+    if starts_sound(old db, saved) and lists_truly(saved) {
+      if deleted_entry(before, address, is_recursive) is some(top) {
+        not fails Refusal(_)
+          and (if succeeds { has_deleted(before, after, top.id) and is_sound(after) })
+      } else {
+        fails
+      }
+    }
+  }
+
   entry = resolve_entry(edit db, address)
   if not is_recursive and records.has_children(edit db, entry.id) {
     fail Refusal.not_empty(address)
   }
 
   var walk = Walk(edit db, entry.id)
-  while walk.next(edit db) is some(descendant) { records.remove(edit db, descendant) }
+  prove every saved: Contents {
+    if starts_sound(old db, saved) and lists_truly(saved) {
+      is_deleting(tables(old db, saved), tables(db, saved), entry, walk)
+    }
+  } by {
+    delete_laws.deleting_starts(tables(db, saved), entry, walk)
+  }
 
+  spec var earlier_walk = walk
+  while walk.next(edit db) is some(descendant) {
+    invariant identical(earlier_walk, walk)
+    invariant every saved: Contents {
+      if starts_sound(old db, saved) and lists_truly(saved) {
+        is_deleting(tables(old db, saved), tables(db, saved), entry, walk)
+      }
+    }
+
+    spec earlier = db
+    records.remove(edit db, descendant)
+    prove every saved: Contents {
+      if starts_sound(old db, saved) and lists_truly(saved) {
+        is_deleting(tables(old db, saved), tables(db, saved), entry, walk)
+      }
+    } by {
+      delete_laws.deleting_goes_on(
+        tables(old db, saved),
+        tables(earlier, saved),
+        tables(db, saved),
+        entry,
+        descendant,
+        earlier_walk,
+        walk,
+      )
+    }
+
+    spec earlier_walk = walk
+  }
+
+  spec emptied = db
   records.remove(edit db, entry)
+  prove every saved: Contents {
+    if starts_sound(old db, saved) and lists_truly(saved) {
+      has_deleted(tables(old db, saved), tables(db, saved), entry.id)
+        and is_sound(tables(db, saved))
+    }
+  } by {
+    delete_laws.deleting_ends(
+      tables(old db, saved),
+      tables(emptied, saved),
+      tables(db, saved),
+      entry,
+      earlier_walk,
+    )
+  }
 }

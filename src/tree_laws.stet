@@ -42,6 +42,17 @@ pub spec fn is_reachable(tree: Tables, id: Id) -> Bool {
   any route: Route { is_at(tree, route.names, id) }
 }
 
+// Whether `id` is the entry `top_id`, or is beneath it.
+pub spec fn is_inside(tree: Tables, id: Id, top_id: Id) -> Bool {
+  any top: Route {
+    any route: Route {
+      is_at(tree, top.names, top_id)
+        and is_at(tree, route.names, id)
+        and is_within(route.names, top.names)
+    }
+  }
+}
+
 // Whether this id has been given out, though its entry may have been deleted since.
 pub spec fn is_given(tree: Tables, id: Id) -> Bool { tree.next_id() is some(next) and id < next }
 
