@@ -1,10 +1,12 @@
 // Many changes in one commit. Each line is a command, with its words quoted as in a shell.
 import cli
 import shlex
-import ./btree { BTree }
+import ./btree { BTree, Contents }
 import ./commands { Command }
 import ./entries { Address, Id }
+import ./records { lists_truly, tables }
 import ./tree
+import ./tree_laws { is_safe_change, starts_sound }
 
 pub data BadLine { number: Int, reason: Text }
 data Unparsable { reason: Text }
@@ -40,8 +42,21 @@ fn parse_creation(words: [Text]) -> Command? {
 
 // Makes each line's change in turn, and returns the ids of the entries that were created.
 pub fn apply(edit db: BTree, script: [u8]) -> List<Id> {
+  claim if succeeds { commands.apply never failed }
+  claim every saved: Contents {
+    if succeeds and starts_sound(old db, saved) and lists_truly(saved) {
+      is_safe_change(tables(old db, saved), tables(db, saved))
+    }
+  }
+
   var created = List<Id>(), rest = script, number = 0
   while not rest.is_empty() {
+    invariant every saved: Contents {
+      if starts_sound(old db, saved) and lists_truly(saved) {
+        is_safe_change(tables(old db, saved), tables(db, saved))
+      }
+    }
+
     number += 1
 
     // If the script's writer died, what's left of `delete -r /a/b` could be `delete -r /a`.

@@ -1,8 +1,10 @@
 // The commands, which have the same form on the command line and on a line of a batch.
 import cli
-import ./btree { BTree }
+import ./btree { BTree, Contents }
 import ./entries { Address, Id, Name }
+import ./records { lists_truly, tables }
 import ./tree
+import ./tree_laws { is_given, is_safe_change, starts_sound }
 
 pub type Command =
   | init  // make an empty store
@@ -37,6 +39,16 @@ Deleting is cli.Cli { recursive as "-r --recursive" }
 
 // Makes a command's change to the tree, and returns the id of the entry that it created, if any.
 pub fn apply(edit db: BTree, command: Command) -> Id? {
+  claim if fails tree.Refusal(_) { db.writes == old db.writes }
+  claim every saved: Contents {
+    before = tables(old db, saved)
+    after = tables(db, saved)
+    if succeeds and starts_sound(old db, saved) and lists_truly(saved) {
+      is_safe_change(before, after)
+        and (if result is some(id) { not is_given(before, id) and is_given(after, id) })
+    }
+  }
+
   match command {
     :mkdir(path) => return tree.create(edit db, path, :folder)
     :create(path) => return tree.create(edit db, path, :file)

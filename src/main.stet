@@ -3,6 +3,7 @@ import cli
 import io
 import system
 import ./batch
+import ./btree { BTree }
 import ./check
 import ./commands { Command }
 import ./entries { Address, Id, Kind, Name }
@@ -18,16 +19,28 @@ data Options { store: cli.File, command: Command }
 
 Options is cli.Cli { store as "STORE", command as "COMMAND" }
 
+// There's no way to change the tree or the files but through the functions that have the proofs.
+claim never uses BTree.put except [commands.apply]
+claim never uses BTree.remove except [commands.apply]
+claim never uses files except [files.read, store.create, store.change, store.compact]
+
 const exit_refused: u8 = 1
 const exit_failed: u8 = 3
 
 // Ids are only printed once their entries have been committed.
 fn make_change(store_path: Path, command: Command) {
+  claim before Console.print(_) { store.change returned _ }
+  claim if succeeds { store.change returned _ }
+
   created = store.change(store_path, (edit db) => commands.apply(edit db, command))
   if created is some(id) { Console.print("@{id}") }
 }
 
 fn run_batch(store_path: Path) {
+  claim before Console.print(_) { store.change returned _ }
+  claim if succeeds { store.change returned _ }
+  claim store.change.calls.size <= 1
+
   script = io.read_stdin()  // This comes first, so that a slow pipe doesn't hold up other writers.
   created = store.change(store_path, (edit db) => batch.apply(edit db, script))
   for id in created { Console.print("@{id}") }

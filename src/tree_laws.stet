@@ -71,6 +71,17 @@ pub spec fn starts_sound(db: BTree, saved: Contents) -> Bool {
   acts_as_map(saved) and is_sound(tables(db, saved))
 }
 
+// What every change does, and so any run of changes: the tree stays sound, an id that's been given
+// out stays so, and no new entry has one of those.
+pub spec fn is_safe_change(before: Tables, after: Tables) -> Bool {
+  is_sound(after) and every id: Id {
+    if is_given(before, id) {
+      is_given(after, id)
+        and (after.entry(id) is none or after.entry(id)?.kind == before.entry(id)?.kind)
+    }
+  }
+}
+
 // Where these names lead from `start`, going by the index.
 pub spec fn follow(tree: Tables, start: Id, names: [Name]) -> Id? {
   last = names.last()
