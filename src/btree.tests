@@ -18,7 +18,32 @@ fn reopened(take tree: BTree) -> BTree {
 // Most of these keys are long, so that a few of them make a tree of several levels.
 fn key_for(number: Int) -> List<u8> { concat(["{number}", "-".repeat(number % 4 * 500)]) }
 
+// Returns the node's height. Its keys have to be in order from `low` to below `high`, and its
+// leaves all equally deep.
+fn checked_height(link: Link, reader: nodes.Reader, low: [u8], high: [u8]?) -> Int {
+  node = match link {
+    :changed(loaded) => copy loaded
+    :saved(extent) => reader.read(extent)
+  }
+
+  keys = List.filled_by(node.cells.count(), index => copy node.cells.key(index))
+  expect keys.is_sorted() and Set.of(keys).size == keys.size
+  expect keys.all(key => not key.less(low) and (high.map(limit => key.less(limit)) else true))
+  if node.is_leaf() { return 1 }
+
+  expect keys.size >= 2 and node.children.size == keys.size and keys[0] == low
+  var heights = Set<Int>()
+  for index, child in node.children {
+    limit: [u8]? = if index + 1 < keys.size { keys[index + 1][..] } else { high }
+    heights.add(checked_height(child, reader, keys[index], limit))
+  }
+
+  [height] = heights.keys() else panic("the leaves aren't all equally deep")
+  height + 1
+}
+
 fn expect_agreement(edit tree: BTree, model: Model) {
+  _ = checked_height(tree.root, tree.reader, [], none)
   for key, value in model { expect tree.get(key) == value }
   expect tree.get("absent") is none
 
@@ -38,10 +63,13 @@ fn take_steps(steps: [Step]) {
   for step in steps {
     match step {
       :put(number, value) => {
+        expect tree.get(key_for(number)) == model.get(key_for(number))
         tree.put(key_for(number), value)
+        expect tree.get(key_for(number)) == value
         model[key_for(number)] = value
       }
       :remove(number) => {
+        expect tree.get(key_for(number)) == model.get(key_for(number))
         tree.remove(key_for(number))
         model.swap_remove(key_for(number))
         expect tree.get(key_for(number)) is none
@@ -60,6 +88,20 @@ test "a tree of many levels agrees with a Map" {
   take_steps(List.filled_by(600, index => {
     if rng.below(40) == 0 { Step.reopen } else { :put(u8(rng.below(256)), concat(["{index}"])) }
   }))
+}
+
+test "a tree of many levels agrees with a Map as puts and removals are mixed" (seed: u32) {
+  var rng = random.new(seed)
+  take_steps(
+    List.filled_by(256, number => Step.put(u8(number), [])) + List.filled_by(400, index => {
+      number = u8(rng.below(256))
+      match rng.below(40) {
+        0 => Step.reopen
+        1..=15 => :put(number, List.filled(rng.below(3) * 700, u8.wrap(index)))
+        else => :remove(number)
+      }
+    })
+  )
 }
 
 test "a scan stops when it's told to" {

@@ -45,3 +45,26 @@ test "a branch that points to itself is malformed" {
     reason: "the node at byte 0 is malformed",
   }
 }
+
+test "a node that has the right checksum but can't be decoded is reported" {
+  io.save("data", [0xff])
+  extent = Extent { at: 0, size: 1, checksum: crc.crc32c(0, [0xff]), subtree_size: 1 }
+  expect Reader(io.open("data")).read(extent) fails Damaged {
+    reason: "the node at byte 0 can't be decoded",
+  }
+}
+
+test "a cache that's full is emptied, and its nodes are read again" {
+  (first, second) = (node_with("a", "1"), node_with("b", "2"))
+  var writer = Writer(io.open_to_write("data"), 0)
+  earlier = writer.write_changes(:changed(first))
+  later = writer.write_changes(:changed(second))
+  _ = writer.finish()
+
+  var reader = Reader(io.open("data"))
+  expect reader.read_cached(earlier).value == first
+  reader.cached_bytes = max_cached_bytes + 1
+  expect reader.read_cached(later).value == second
+  expect reader.cache.keys() == [later] and reader.cached_bytes == later.size
+  expect reader.read_cached(earlier).value == first
+}

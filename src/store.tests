@@ -1,3 +1,4 @@
+import random
 import system { FakeDisk }
 
 with Fs, Disk, FileInfo, FileControl = FakeDisk.new()
@@ -158,4 +159,67 @@ test "no file is touched while the one that the head names is missing or cut sho
   expect compact("store") fails Damaged { .. }
   expect set_both("new") fails Damaged { .. }
   expect Fs.files == before
+}
+
+type Pairs = List<(List<u8>, List<u8>)>
+
+fn everything() -> Pairs {
+  var tree = snapshot("store"), found = Pairs()
+  tree.scan("", (key, value) => {
+    found.push((copy key, copy value))
+    true
+  })
+
+  found
+}
+
+// The proofs are about one change at a time, so they rely on each starting from what the last left.
+test "a tree of many levels reopens as it was committed, or as it was compacted" {
+  create("store")
+  var rng = random.new(each(1, 2, 3)), model = Map<List<u8>, List<u8>>()
+  for round in 0..30 {
+    change(
+      "store",
+      (edit tree) => for _ in 0..20 {
+        key = concat(["{rng.below(150)}", "-".repeat(900)])
+        if rng.below(30) < round {
+          tree.remove(key)
+          model.swap_remove(key)
+        } else {
+          tree.put(key, "{round}")
+          model[key] = concat(["{round}"])
+        }
+      },
+    )
+
+    if rng.below(4) == 0 { compact("store") }
+    expect everything() == model.map((key, value) => (copy key, copy value)).sorted()
+  }
+}
+
+test "damage to any node is reported, and a compaction doesn't give it a new checksum" {
+  create_filled()
+  compact("store")  // Every byte of the file is now in use.
+  intact = io.read("store/data.2")
+  for at in 0..intact.size by 97 {
+    var flipped = copy intact
+    flipped[at] ^= 1
+    io.save("store/data.2", flipped)
+    expect everything() fails Damaged { .. }
+    expect compact("store") fails Damaged { .. }
+    expect io.list_names("store") == ["data.2", "head"] and io.read("store/data.2") == flipped
+  }
+}
+
+test "a change succeeds even if its compaction meets damage, which is still reported" {
+  create_filled()
+  change("store", (edit tree) => tree.put("m4", "marked".repeat(250)))
+  var data = io.read("store/data.1")
+  data[data.find_bytes("marked") else panic("the value was written")] ^= 1
+  io.save("store/data.1", data)
+
+  for round in 0..50 { set_both("{round}") }
+  expect read_head("store").is_mostly_garbage() and io.list_names("store") == ["data.1", "head"]
+  expect both() == "49"
+  expect everything() fails Damaged { .. }
 }
