@@ -51,6 +51,7 @@ pub fn apply(edit db: BTree, script: [u8]) -> List<Id> {
 
   var created = List<Id>(), rest = script, number = 0
   while not rest.is_empty() {
+    // The lines so far, taken together, are one safe change.
     invariant every saved: Contents {
       if starts_sound(old db, saved) and lists_truly(saved) {
         is_safe_change(tables(old db, saved), tables(db, saved))

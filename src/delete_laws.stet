@@ -2,9 +2,7 @@
 // tree.
 import ./entries { Entry, Id, Name, root }
 import ./records { Tables }
-import ./tree_laws {
-  Route, is_at, is_inside, is_reachable, is_sound, is_within, parent_of, reaches,
-}
+import ./tree_laws { Route, is_at, is_inside, is_reachable, is_sound, is_within, parent_of }
 import ./walk { Walk }
 
 // `after` is `before` without the entry `top` and all that's beneath it.
@@ -44,9 +42,6 @@ pub proof fn deleting_starts(before: Tables, top: Entry, walk: Walk) {
   require is_sound(before), before.entry(top.id) == top
   require every entry: Entry { walk.is_pending(entry) == before.is_listed(top.id, entry) }
   claim is_deleting(before, before, top, walk)
-
-  top_is_inside(before, top.id)
-  children_are_inside(before, top.id, top.id)
 }
 
 pub proof fn deleting_goes_on(
@@ -78,9 +73,7 @@ pub proof fn deleting_ends(before: Tables, now: Tables, after: Tables, top: Entr
   require every entry: Entry { not walk.is_pending(entry) }
   claim is_sound(after) and has_deleted(before, after, top.id)
 
-  top_is_inside(before, top.id)
   removing_prunes(before, now, after, top.id, top)
-  prove every entry: Entry { not has_lost_parent(after, entry) }
   prove every id: Id {
     every route: Route {
       if after.entry(id) is not none and is_at(before, route.names, id) {
@@ -91,7 +84,6 @@ pub proof fn deleting_ends(before: Tables, now: Tables, after: Tables, top: Entr
     }
   } by {
     survivors_stay(before, after, top.id, route.names, id)
-    reaches(after, route.names, id)
   }
 }
 
@@ -112,15 +104,8 @@ proof fn survivors_stay(before: Tables, after: Tables, top: Id, path: [Name], id
   }
 
   if path.size == 0 { return }
-  if after.entry(id) is some(entry) { prove not has_lost_parent(after, entry) }
   survivors_stay(before, after, top, path[..path.size - 1], parent_of(before, id))
-  tree_laws.siblings_differ(before)
   if is_at(before, path, top) { tree_laws.one_id_per_path(before, path, id, top) }
-}
-
-proof fn top_is_inside(tree: Tables, top: Id) {
-  require is_reachable(tree, top)
-  claim is_inside(tree, top, top)
 }
 
 proof fn children_are_inside(tree: Tables, folder: Id, top: Id) {

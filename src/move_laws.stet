@@ -81,7 +81,6 @@ pub proof fn the_rule_is_exact(tree: Tables, entry: Entry, to: Destination) {
   require can_ask(tree, entry, to.folder()), is_looked_up(tree, to)
   claim (obstacle(entry, to) is none) == (placed(tree, entry, to.folder(), to.name) is not none)
 
-  siblings_differ(tree)
   reaches(tree, [], root)
   prove is_reachable(tree, entry.id) and is_reachable(tree, to.folder())
   prove every top: Route {
@@ -222,7 +221,6 @@ pub proof fn old_path_is_empty(
   if path.size > request.old_path.size {
     old_path_is_empty(request, before, after, parent_path, parent_of(after, id))
   } else {
-    names_stay_unique(request, before, after)
     outside_stays(request, before, after, parent_path, request.entry.parent)
     one_id_per_path(after, parent_path, parent_of(after, id), request.entry.parent)
     if id == request.entry.id {
@@ -257,10 +255,6 @@ proof fn every_path_follows(request: Request, before: Tables, after: Tables) {
     }
   } by {
     subtree_follows(request, before, after, route.names, id)
-    reaches(after, route.names, id)
-    if is_within(route.names, request.old_path) {
-      reaches(after, new_path + route.names[request.old_path.size..], id)
-    }
   }
 
   prove every route: Route {

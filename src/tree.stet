@@ -52,19 +52,13 @@ pub fn resolve(edit db: BTree, address: Address) -> Target {
     if fails Refusal(_) and acts_as_map(saved) { locate(tables(db, saved), address) is none }
   }
 
+  // Once one step finds nothing, the whole address leads nowhere.
   prove every saved: Contents {
     every size in 0..=address.names.size {
       if follow(tables(db, saved), address.start, address.names[..size]) is none {
         locate(tables(db, saved), address) is none
       }
     }
-  } by {
-    tree_laws.nothing_is_beneath_what_is_missing(
-      tables(db, saved),
-      address.start,
-      address.names,
-      size,
-    )
   }
 
   prove every saved: Contents {
@@ -79,15 +73,10 @@ pub fn resolve(edit db: BTree, address: Address) -> Target {
   }
 
   for done, name in address.names {
-    invariant db.writes == old db.writes
     invariant every saved: Contents {
       if acts_as_map(saved) {
         follow(tables(db, saved), address.start, address.names[..done]) == target.id
       }
-    }
-
-    invariant every saved: Contents {
-      if starts_sound(db, saved) { target.is_in(tables(db, saved)) }
     }
 
     child = records.child(edit db, target.id, name) else fail Refusal.missing(address)

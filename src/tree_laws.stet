@@ -122,15 +122,6 @@ pub proof fn lookups_find_what_is_there(tree: Tables, path: [Name], id: Id) {
   if follow(tree, root, above) is some(folder) { lookups_find_what_is_there(tree, above, folder) }
 }
 
-pub proof fn nothing_is_beneath_what_is_missing(tree: Tables, start: Id, names: [Name], size: Int) {
-  require 0 <= size <= names.size
-  claim if follow(tree, start, names[..size]) is none { follow(tree, start, names) is none }
-
-  if size < names.size {
-    nothing_is_beneath_what_is_missing(tree, start, names[..names.size - 1], size)
-  }
-}
-
 // `after` is `before` with one more entry, whose id had never been given out.
 pub spec fn has_created(before: Tables, after: Tables, new: Entry) -> Bool {
   not is_given(before, new.id)
@@ -159,7 +150,6 @@ pub proof fn creating_keeps_sound(before: Tables, allocated: Tables, after: Tabl
     }
   } by {
     paths_survive_growth(before, after, route.names, id)
-    reaches(after, route.names, id)
     reaches(after, route.names + [new.name], new.id)
   }
 }
@@ -167,8 +157,6 @@ pub proof fn creating_keeps_sound(before: Tables, allocated: Tables, after: Tabl
 // This gives the prover the path that `is_reachable` asks for.
 pub proof fn reaches(tree: Tables, path: [Name], id: Id) {
   claim if is_at(tree, path, id) { is_reachable(tree, id) }
-
-  prove is_at(tree, Route { names: path }.names, id) == is_at(tree, path, id)
 }
 
 proof fn paths_survive_growth(before: Tables, after: Tables, path: [Name], id: Id) {
