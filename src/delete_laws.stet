@@ -41,6 +41,8 @@ pub spec fn is_deleting(before: Tables, now: Tables, top: Entry, walk: Walk) -> 
 pub proof fn deleting_starts(before: Tables, top: Entry, walk: Walk) {
   require is_sound(before), before.entry(top.id) == top
   require every entry: Entry { walk.is_pending(entry) == before.is_listed(top.id, entry) }
+
+  about is_deleting(before, before, top, walk)
   claim is_deleting(before, before, top, walk)
 }
 
@@ -62,6 +64,9 @@ pub proof fn deleting_goes_on(
         == (walk.is_pending(entry) or (gone.kind is :folder and now.is_listed(gone.id, entry)))
   }
 
+  about is_deleting(before, now, top, walk),
+    records.removes(now, next, gone),
+    is_deleting(before, next, top, rest)
   claim is_deleting(before, next, top, rest)
 
   removing_prunes(before, now, next, top.id, gone)
@@ -71,6 +76,8 @@ pub proof fn deleting_goes_on(
 pub proof fn deleting_ends(before: Tables, now: Tables, after: Tables, top: Entry, walk: Walk) {
   require is_deleting(before, now, top, walk), records.removes(now, after, top)
   require every entry: Entry { not walk.is_pending(entry) }
+
+  about is_deleting(before, now, top, walk), records.removes(now, after, top)
   claim is_sound(after) and has_deleted(before, after, top.id)
 
   removing_prunes(before, now, after, top.id, top)

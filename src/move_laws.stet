@@ -103,6 +103,10 @@ pub proof fn moving_keeps_sound(
 ) {
   require can_ask(before, entry, to.folder()), is_looked_up(before, to), obstacle(entry, to) is none
   require records.removes(before, removed, entry), records.adds(removed, after, moved(entry, to))
+
+  about is_looked_up(before, to),
+    records.removes(before, removed, entry),
+    records.adds(removed, after, moved(entry, to))
   claim is_sound(after) and has_moved(before, after, moved(entry, to))
 
   siblings_differ(before)

@@ -190,20 +190,7 @@ pub fn create(edit db: BTree, address: Address, kind: Kind) -> Id {
   if records.child(edit db, parent, name) is not none { fail Refusal.name_taken(name) }
 
   id = records.allocate_id(edit db)
-  spec allocated = db
-  new = Entry { id, kind, parent, name }
-  records.add(edit db, new)
-  prove every saved: Contents {
-    if starts_sound(old db, saved) { is_sound(tables(db, saved)) }
-  } by {
-    tree_laws.creating_keeps_sound(
-      tables(old db, saved),
-      tables(allocated, saved),
-      tables(db, saved),
-      new,
-    )
-  }
-
+  records.add(edit db, Entry { id, kind, parent, name })
   id
 }
 
@@ -322,22 +309,7 @@ fn relocate(edit db: BTree, entry: Entry, folder: Id, name: Name) {
   }
 
   records.remove(edit db, entry)
-  spec removed = db
   records.add(edit db, moves.moved(entry, to))
-  prove every saved: Contents {
-    if acts_as_map(saved) and can_ask(tables(old db, saved), entry, folder) {
-      is_sound(tables(db, saved))
-        and has_moved(tables(old db, saved), tables(db, saved), moves.moved(entry, to))
-    }
-  } by {
-    move_laws.moving_keeps_sound(
-      tables(old db, saved),
-      tables(removed, saved),
-      tables(db, saved),
-      entry,
-      to,
-    )
-  }
 }
 
 // The entry that would be deleted with all beneath it, unless there's a reason to refuse that.
@@ -367,58 +339,15 @@ pub fn delete(edit db: BTree, address: Address, is_recursive: Bool) {
   }
 
   var walk = Walk(edit db, entry.id)
-  prove every saved: Contents {
-    if starts_sound(old db, saved) and lists_truly(saved) {
-      is_deleting(tables(old db, saved), tables(db, saved), entry, walk)
-    }
-  } by {
-    delete_laws.deleting_starts(tables(db, saved), entry, walk)
-  }
-
-  spec var earlier_walk = walk
   while walk.next(edit db) is some(descendant) {
-    invariant identical(earlier_walk, walk)
     invariant every saved: Contents {
       if starts_sound(old db, saved) and lists_truly(saved) {
         is_deleting(tables(old db, saved), tables(db, saved), entry, walk)
       }
     }
 
-    spec earlier = db
     records.remove(edit db, descendant)
-    prove every saved: Contents {
-      if starts_sound(old db, saved) and lists_truly(saved) {
-        is_deleting(tables(old db, saved), tables(db, saved), entry, walk)
-      }
-    } by {
-      delete_laws.deleting_goes_on(
-        tables(old db, saved),
-        tables(earlier, saved),
-        tables(db, saved),
-        entry,
-        descendant,
-        earlier_walk,
-        walk,
-      )
-    }
-
-    spec earlier_walk = walk
   }
 
-  spec emptied = db
   records.remove(edit db, entry)
-  prove every saved: Contents {
-    if starts_sound(old db, saved) and lists_truly(saved) {
-      has_deleted(tables(old db, saved), tables(db, saved), entry.id)
-        and is_sound(tables(db, saved))
-    }
-  } by {
-    delete_laws.deleting_ends(
-      tables(old db, saved),
-      tables(emptied, saved),
-      tables(db, saved),
-      entry,
-      earlier_walk,
-    )
-  }
 }

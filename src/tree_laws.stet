@@ -138,6 +138,8 @@ pub proof fn creating_keeps_sound(before: Tables, allocated: Tables, after: Tabl
     is_folder(before, new.parent),
     before.child(new.parent, new.name) is none
   require records.allocates(before, allocated, new.id), records.adds(allocated, after, new)
+
+  about is_sound(before), records.adds(allocated, after, new)
   claim is_sound(after) and has_created(before, after, new)
 
   records.adding_keeps_step(allocated, after, new)
