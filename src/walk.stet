@@ -45,12 +45,13 @@ fn Walk.enter(edit self, edit db: BTree, folder: Id) {
     }
   }
 
+  var children = records.children(edit db, folder)
+
   // Without this, a loop in a damaged index would be listed forever.
-  if not @entered.add(folder) {
+  if not children.is_empty() and not @entered.add(folder) {
     fail Damaged { reason: "the index leads to @{folder} more than once" }
   }
 
-  var children = records.children(edit db, folder)
   spec listed = children
   while children.pop() is some(entry) {
     invariant every one: Entry {
