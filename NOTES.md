@@ -27,5 +27,7 @@
   skipped. A line that can't be parsed refuses the batch, and so does a last line with no newline.
 - If a change is committed but space can't be reclaimed after it, that's a warning, and the exit
   code is 0. The next change tries again.
+- A command reports the damage that it meets, and only `check` reads the whole store. A listing
+  that meets damage may already have printed some lines.
 - A damaged store isn't repaired or rolled back. One that has lost its `head` file is reported as
   no store, and `init` won't write over its data.

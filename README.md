@@ -53,24 +53,55 @@ On one machine, a million entries took 75 MB. Loading them took 2 s and 370 MB o
 batch is held in memory until it commits. A move took under 10 ms, and a compaction 0.14 s.
 
 ## What's proved, and what's tested
-Proved of the rule that decides a move or a rename, for any tree (src/move_laws.stet):
-- It refuses just when the folder is the entry or is beneath it, or another entry there has the name.
-- After a move that it allows, all that was beneath the entry is at its new path, nothing is at the
-  old one (unless they're the same), and every other entry is where it was. So there's no cycle.
-- Siblings' names stay unique.
+### Proved of the tree, whatever its size and shape
+A tree is *sound* if its index agrees with its records, and each entry is in a folder, can be
+reached from the root, and has an id that was given out (src/tree_laws.stet). So it has no cycle,
+and no two siblings share a name. An empty tree is sound. Starting from any sound tree:
+- Every change and every batch that succeeds leaves a sound tree. Nothing else writes to it.
+- A move or a rename is refused just when the entry or the folder isn't there, the entry is the
+  root, the folder is the entry or is beneath it, or another entry there has the name. Otherwise all
+  that was beneath the entry is at its new path, nothing is at the old one (unless they're the
+  same), and every other entry is where it was. Each keeps its id and its kind.
+- Creating is refused just when the path has no name, the folder isn't there or the name is taken.
+  Otherwise it adds that one entry, with an id that was never given out, even to a deleted entry.
+- Deleting is refused just when the entry isn't there, is the root, or has children and there's no
+  `-r`. Otherwise it removes the entry and all that's beneath it, and nothing else.
+- A change that's refused has written nothing, and a batch fails if one of its changes does.
+- Looking up a path finds just the entry whose records spell it. Keys never collide, and a record
+  reads back as it was written.
 
-These assume that the ancestors and the name's occupant were looked up correctly, and that records
-read back as they were written. That, and the B+ tree, are only tested.
+Where those proofs stop:
+- They assume that the B+ tree answers as a map does (`acts_as_map` in src/btree.stet), and that
+  each change starts from what the last one committed. Where there's a delete, or any mix of
+  commands, they also assume that a folder's listing is right (`lists_truly` in src/tables.stet).
+  All three are only tested, against a Map or a list.
+- They let any change end with a failed read or a report of damage, and don't rule out a panic or a
+  loop that never ends. That a valid change goes through is only tested.
+- They begin once a command has been parsed and passed to its function in src/tree.stet.
 
-Proved of the code around the rule:
-- A move writes no record unless the rule allowed it, and then only the moved entry's, with the same
-  id and kind.
-- A commit syncs its new nodes before it saves the head, and only succeeds once that's saved.
+### Proved of the order of the file operations (src/store.stet)
+- A commit writes only past the committed end. It syncs its nodes before it saves a head with the
+  new root, and only succeeds once that's saved. No id is printed before then.
+- A compaction writes only to the next data file, and syncs that before it saves the head.
+- Recovery removes only a later data file, and cuts the current one only to its committed end.
+- A data file is only removed if it's older than a head that this run has made durable, or newer
+  than any that it has read or tried to save. Nothing is removed or cut unless the current one was
+  found to be there, and long enough.
+- Each writer takes the lock before it reads the head or lists the folder.
 
-Only tested:
-- Creating, deleting, listing and ids, against a model that stores whole paths.
+These don't model a crash. That they add up to surviving one is only tested, and so is that the lock
+is kept to the end.
+
+### Only tested
 - That a change is all or nothing, and stays once it's confirmed: with simulated kills, power cuts
   and disk failures, also during recovery and compaction, and with real kills (test/kill.py).
+- The B+ tree, and that a compaction copies all of it.
+- Parsing, printing, which reason a refusal gives, and `list`, `search` and `check`. Every kind of
+  change is also compared with a model that stores whole paths.
+- That damage is reported: flipped bits, short or missing files, values that can't be decoded, and
+  records or an index with a loop in them.
 - Commands that run at the same time, and trees that are large, wide or deep (test/large.sh).
 
-Checked at run time: the checksum of the head, and of each node as it's read.
+### Checked at run time
+The checksum of the head, and of each node as it's read, and that following parents or children
+doesn't go round in a loop. Only `check` verifies that a whole stored tree is sound.
