@@ -66,7 +66,7 @@ and no two siblings share a name. An empty tree is sound. Starting from any soun
   Otherwise it adds that one entry, with an id that was never given out, even to a deleted entry.
 - Deleting is refused just when the entry isn't there, is the root, or has children and there's no
   `-r`. Otherwise it removes the entry and all that's beneath it, and nothing else.
-- A change that's refused has written nothing, and a batch fails if one of its changes does.
+- A change that's refused isn't committed, and nor is any of a batch that it's in.
 - Looking up a path finds just the entry whose records spell it. Keys never collide, and a record
   reads back as it was written.
 

@@ -24,11 +24,25 @@ claim never uses BTree.put except [commands.apply]
 claim never uses BTree.remove except [commands.apply]
 claim never uses files except [files.read, store.create, store.change, store.compact]
 
+// Only `remove_data` removes a file, only `recover` cuts one, and only `save_head` replaces one.
+claim never uses files except [
+  files.read,
+  io.make_folders,
+  io.lock,
+  io.open_to_write,
+  io.File.write_at,
+  io.File.sync,
+  store.recover,
+  store.remove_data,
+  store.save_head,
+]
+
 const exit_refused: u8 = 1
 const exit_failed: u8 = 3
 
 // Ids are only printed once their entries have been committed.
 fn make_change(store_path: Path, command: Command) {
+  claim before store.commit(_, _, _) { commands.apply returned _ }
   claim before Console.print(_) { store.change returned _ }
   claim if succeeds { store.change returned _ }
 
@@ -37,6 +51,7 @@ fn make_change(store_path: Path, command: Command) {
 }
 
 fn run_batch(store_path: Path) {
+  claim before store.commit(_, _, _) { batch.apply returned _ }
   claim before Console.print(_) { store.change returned _ }
   claim if succeeds { store.change returned _ }
   claim store.change.calls.size <= 1

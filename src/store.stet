@@ -86,6 +86,8 @@ fn save_head(folder: Path, head: Head) {
 
 // Writers take turns.
 fn lock(folder: Path) -> io.Lock {
+  claim if succeeds { io.lock(shared: false) returned _ }
+
   io.lock("{folder}/") catch io.Error { reason: :missing, .. } { fail Problem.no_store }
 }
 
@@ -107,6 +109,12 @@ pub fn create(folder: Path) {
 }
 
 fn open_data(folder: Path, head: Head) -> io.File {
+  claim if succeeds {
+    result.name == data_path(folder, head.generation).display()
+      and last io.File.size returned size
+      and size >= head.end
+  }
+
   file = io.open(data_path(folder, head.generation)) catch io.Error { reason: :missing, .. } {
     fail Damaged { reason: "{data_name(head.generation)} is missing" }
   }
@@ -137,7 +145,6 @@ pub fn change<R: Owned, E>(folder: Path, apply: fn(edit BTree) -> R fails E) -> 
   claim before read_head(_) { lock returned _ } except [apply]
   claim before recover(_, head) { is_current(head) } except [apply]
   claim before remove_data(_, generation) { may_remove(generation) } except [apply]
-  claim never uses io.remove except [remove_data, apply]
   claim if succeeds { commit returned _ } except [apply]
 
   _lock = lock(folder)
@@ -164,7 +171,6 @@ pub fn compact(folder: Path) {
   claim before read_head(_) { lock returned _ }
   claim before recover(_, head) { is_current(head) }
   claim before remove_data(_, generation) { may_remove(generation) }
-  claim never uses io.remove except [remove_data]
 
   _lock = lock(folder)
   head = read_head(folder)
@@ -178,7 +184,10 @@ pub fn compact(folder: Path) {
 // to. It touches nothing that the head points to, so it's safe to interrupt in turn.
 fn recover(folder: Path, head: Head) -> io.File {
   claim before remove_data(_, generation) { generation > head.generation }
-  claim before io.File.resize(_, size) { size == head.end }
+  claim before io.File.resize(file, size) {
+    file.name == data_path(folder, head.generation).display() and size == head.end
+  }
+
   claim never uses files except [
     files.read,
     remove_data,
@@ -236,6 +245,7 @@ fn reclaim_space(folder: Path, head: Head, should_compact: Bool) {
 
   claim before io.File.write_at(file, _, _) {
     file.name == data_path(folder, head.generation + 1).display()
+      and nodes.Writer.finish never returned _
   }
 
   // A compaction that was interrupted after its commit leaves its old file behind.
