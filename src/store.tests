@@ -223,3 +223,17 @@ test "a change succeeds even if its compaction meets damage, which is still repo
   expect both() == "49"
   expect everything() fails Damaged { .. }
 }
+
+test "a change leaves alone a store that takes its store's name while it's under way" {
+  create_filled()
+  change("store", (edit tree) => {
+    io.rename("store", "moved")
+    create_filled()
+    set_both("confirmed")
+    for key in ["a", "z"] { tree.put(key, "new") }
+  })
+
+  expect both() == "confirmed"
+  var moved = snapshot("moved")
+  expect moved.get("a") == copy "new".bytes
+}
