@@ -37,6 +37,25 @@ claim never uses files except [
   store.save_head,
 ]
 
+// The store's path is only used to open its folder, since by the next call it may lead to another.
+claim never uses files except [
+  io.Folder.open_to_read,
+  io.Folder.open_to_edit,
+  io.Folder.open_or_create,
+  io.Folder.lock,
+  io.Folder.list,
+  io.Folder.read,
+  io.Folder.save,
+  io.Folder.remove,
+  io.Folder.open,
+  io.Folder.open_to_write,
+  io.File.size,
+  io.File.read_exact,
+  io.File.write_at,
+  io.File.resize,
+  io.File.sync,
+]
+
 const exit_refused: u8 = 1
 const exit_failed: u8 = 3
 

@@ -1,4 +1,6 @@
 // These tests run the real main on a simulated machine.
+import io
+import sim
 import server/scenarios { CommandResult, check_all_or_nothing, check_concurrent, run_command }
 
 // Runs a command that has to succeed on the store named s, and returns what it prints.
@@ -253,4 +255,45 @@ test "two commands at once act as if one ran after the other" with scenarios {
   first = each("s mkdir /c/d", "s find /c/d")
   second = each("s create /c/d", "s create /c/e")
   with_sample(() => check_concurrent(first, second, reads: ["s find @5", "s find @6"]))
+}
+
+// Gives the sample's name, s, to the store t, as someone who restores a backup would.
+fn replace_sample() {
+  scenarios.main_host().run_function(() => {
+    for (from, to) in [("s", "moved"), ("t", "s")] {
+      io.rename("./{from}", "./{to}") catch e { panic("{e}") }
+    }
+  })
+}
+
+fn listing_of(store: Str) -> Text {
+  expect run_command("{store} check").exit_code == 0
+  run_command("{store} list -r /").stdout
+}
+
+test "a command keeps to one store, whenever another takes that one's name" with scenarios {
+  sample = "@1\tfolder\t/a\n@2\tfolder\t/a/b\n@3\tfile\t/a/b/f\n@4\tfolder\t/c\n"
+  other = "@1\tfolder\t/b\n"
+
+  // What's printed and what each store has, if the command is wholly before or wholly after that.
+  (command, before, after): (Str, List<Text>, List<Text>) = each(
+    (
+      "mkdir /d",
+      ["@5\n", "{sample}@5\tfolder\t/d\n", other],
+      ["@2\n", sample, "{other}@2\tfolder\t/d\n"],
+    ),
+    ("compact", ["", sample, other], ["", sample, other]),
+    ("list -r /", [sample, sample, other], [other, sample, other]),
+  )
+  operation = each(1..=80)
+  with_sample(() => {
+    for setup in ["t init", "t mkdir /b"] { expect run_command(setup).exit_code == 0 }
+    (printed, replacement) =
+      sim.pause_at_file_operation(operation, 1m, () => output_of(command), _ => replace_sample())
+    if operation == 80 { expect replacement is none }  // So no operation was left out.
+    if replacement is none { replace_sample() }
+
+    outcome: List<Text> = [printed, listing_of("moved"), listing_of("s")]
+    expect outcome == before or outcome == after
+  })
 }
