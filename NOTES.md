@@ -31,3 +31,5 @@
   that meets damage may already have printed some lines.
 - A damaged store isn't repaired or rolled back. One that has lost its `head` file is reported as
   no store, and `init` won't write over its data.
+- A command keeps to the store that STORE named when it began, even if that folder is then renamed
+  or a link to it is switched. STORE may be a link, but the files in it may not be symbolic links.

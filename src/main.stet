@@ -27,9 +27,10 @@ claim never uses files except [files.read, store.create, store.change, store.com
 // Only `remove_data` removes a file, only `recover` cuts one, and only `save_head` replaces one.
 claim never uses files except [
   files.read,
-  io.make_folders,
-  io.lock,
-  io.open_to_write,
+  io.Folder.open_to_edit,
+  io.Folder.open_or_create,
+  io.Folder.lock,
+  io.Folder.open_to_write,
   io.File.write_at,
   io.File.sync,
   store.recover,

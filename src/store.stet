@@ -6,6 +6,9 @@
 //
 // To reclaim space, the nodes still in use are copied to the next generation's data file, which is
 // committed in the same way.
+//
+// A run opens the folder once, and finds every file through it. So if the folder is renamed, or a
+// link to it is switched, the run keeps to the store that it has locked and read.
 import bytes { Bytes }
 import crc
 import file_trees
@@ -35,16 +38,18 @@ pub table Problem | message: Str {
 
 fn data_name(generation: Int) -> Text { "data.{generation}" }
 
-fn data_path(folder: Path, generation: Int) -> Path { "{folder}/{data_name(generation)}" }
+spec fn is_data_file(file: io.File, folder: io.Folder, generation: Int) -> Bool {
+  file.name == folder.name_of(data_name(generation))
+}
 
 pub proof fn generations_have_their_own_files(one: Size, other: Size) {
   claim if data_name(one) == data_name(other) { one == other }
 }
 
-fn remove_data(folder: Path, generation: Int) {
-  claim before io.remove(path, _) { path == data_path(folder, generation) }
+fn remove_data(folder: io.Folder, generation: Int) {
+  claim before io.Folder.remove(_, name, _) { name == data_name(generation) }
 
-  io.remove(data_path(folder, generation), durable: false)
+  folder.remove(data_name(generation), durable: false)
 }
 
 // Whether this run has read this head, and has found that its data file is all there.
@@ -73,49 +78,54 @@ fn decode_head(saved: [u8]) -> Head? {
   bytes.try_decode<Head>(saved[4..])
 }
 
-fn read_head(folder: Path) -> Head {
-  saved = io.read("{folder}/head") catch io.Error { reason: :missing, .. } { fail Problem.no_store }
+fn read_head(folder: io.Folder) -> Head {
+  saved = folder.read("head") catch io.Error { reason: :missing, .. } { fail Problem.no_store }
   decode_head(saved) else fail Damaged { reason: "the head file can't be read" }
 }
 
-fn save_head(folder: Path, head: Head) {
-  claim if succeeds { io.save(durable: true) returned _ }
+fn save_head(folder: io.Folder, head: Head) {
+  claim if succeeds { io.Folder.save(durable: true) returned _ }
 
-  io.save("{folder}/head", encode_head(head))
+  folder.save("head", encode_head(head))
 }
 
 // Writers take turns.
-fn lock(folder: Path) -> io.Lock {
-  claim if succeeds { io.lock(shared: false) returned _ }
+fn lock(folder: io.Folder) -> io.Lock {
+  claim if succeeds { io.Folder.lock(shared: false) returned _ }
 
-  io.lock("{folder}/") catch io.Error { reason: :missing, .. } { fail Problem.no_store }
+  folder.lock()
+}
+
+fn open_to_edit(path: Path) -> io.Folder {
+  io.Folder.open_to_edit(path) catch io.Error { reason: :missing, .. } { fail Problem.no_store }
 }
 
 // Makes an empty store, in a folder that's new or has only what an interrupted `create` left.
-pub fn create(folder: Path) {
-  claim before io.list(_) { lock returned _ }
-  claim before save_head(_, _) { io.list returned _ and io.File.sync returned _ }
+pub fn create(path: Path) {
+  claim before io.Folder.list(_, _) { lock returned _ }
+  claim before save_head(_, _) { io.Folder.list returned _ and io.File.sync returned _ }
+  claim io.Folder.open_or_create.calls.size <= 1
 
-  io.make_folders(folder)
+  folder = io.Folder.open_or_create(path)
   _lock = lock(folder)
   head = Head {}
-  for entry in io.list(folder) {
+  for entry in folder.list() {
     is_blank_data = entry.name == data_name(head.generation) and entry.stat.size == 0
     if not is_blank_data and not file_trees.is_unfinished(entry.name) { fail Problem.not_empty }
   }
 
-  io.open_to_write(data_path(folder, head.generation)).sync()
+  folder.open_to_write(data_name(head.generation)).sync()
   save_head(folder, head)
 }
 
-fn open_data(folder: Path, head: Head) -> io.File {
+fn open_data(folder: io.Folder, head: Head) -> io.File {
   claim if succeeds {
-    result.name == data_path(folder, head.generation).display()
+    is_data_file(result, folder, head.generation)
       and last io.File.size returned size
       and size >= head.end
   }
 
-  file = io.open(data_path(folder, head.generation)) catch io.Error { reason: :missing, .. } {
+  file = folder.open(data_name(head.generation)) catch io.Error { reason: :missing, .. } {
     fail Damaged { reason: "{data_name(head.generation)} is missing" }
   }
 
@@ -127,7 +137,13 @@ fn open_data(folder: Path, head: Head) -> io.File {
 }
 
 // Returns the tree as it was last committed. Later changes don't show in it, and don't wait for it.
-pub fn snapshot(folder: Path) -> BTree {
+pub fn snapshot(path: Path) -> BTree {
+  claim io.Folder.open_to_read.calls.size <= 1
+
+  folder = io.Folder.open_to_read(path) catch io.Error { reason: :missing, .. } {
+    fail Problem.no_store
+  }
+
   loop {
     head = read_head(folder)
     file = open_data(folder, head) catch Damaged(damage) {
@@ -141,12 +157,14 @@ pub fn snapshot(folder: Path) -> BTree {
 }
 
 // Commits all that `apply` does to the tree, or nothing if `apply` fails.
-pub fn change<R: Owned, E>(folder: Path, apply: fn(edit BTree) -> R fails E) -> R {
+pub fn change<R: Owned, E>(path: Path, apply: fn(edit BTree) -> R fails E) -> R {
   claim before read_head(_) { lock returned _ } except [apply]
   claim before recover(_, head) { is_current(head) } except [apply]
   claim before remove_data(_, generation) { may_remove(generation) } except [apply]
   claim if succeeds { commit returned _ } except [apply]
+  claim io.Folder.open_to_edit.calls.size <= 1 except [apply]
 
+  folder = open_to_edit(path)
   _lock = lock(folder)
   head = read_head(folder)
   var tree = BTree(open_data(folder, head), head.root)
@@ -167,11 +185,13 @@ pub fn change<R: Owned, E>(folder: Path, apply: fn(edit BTree) -> R fails E) -> 
 }
 
 // Reclaims all the unused space now.
-pub fn compact(folder: Path) {
+pub fn compact(path: Path) {
   claim before read_head(_) { lock returned _ }
   claim before recover(_, head) { is_current(head) }
   claim before remove_data(_, generation) { may_remove(generation) }
+  claim io.Folder.open_to_edit.calls.size <= 1
 
+  folder = open_to_edit(path)
   _lock = lock(folder)
   head = read_head(folder)
   _ = open_data(folder, head)  // If it's lost, the files beside it may be all that there is.
@@ -182,25 +202,25 @@ pub fn compact(folder: Path) {
 
 // Discards what an interrupted run left uncommitted, and returns the data file, ready to be added
 // to. It touches nothing that the head points to, so it's safe to interrupt in turn.
-fn recover(folder: Path, head: Head) -> io.File {
+fn recover(folder: io.Folder, head: Head) -> io.File {
   claim before remove_data(_, generation) { generation > head.generation }
   claim before io.File.resize(file, size) {
-    file.name == data_path(folder, head.generation).display() and size == head.end
+    is_data_file(file, folder, head.generation) and size == head.end
   }
 
   claim never uses files except [
     files.read,
     remove_data,
-    io.open_to_write,
+    io.Folder.open_to_write,
     io.File.resize,
     io.File.sync,
   ]
-  claim if succeeds { result.name == data_path(folder, head.generation).display() }
+  claim if succeeds { is_data_file(result, folder, head.generation) }
 
   remove_data(folder, head.generation + 1)
 
   // Writing over the leftovers wouldn't do: a block whose sync failed can stay lost until it's cut.
-  file = io.open_to_write(data_path(folder, head.generation), create: false)
+  file = folder.open_to_write(data_name(head.generation), create: false)
   if file.size() > head.end {
     file.resize(head.end)
     file.sync()
@@ -209,11 +229,14 @@ fn recover(folder: Path, head: Head) -> io.File {
   file
 }
 
-fn commit(folder: Path, head: Head, take tree: BTree) -> Head {
+fn commit(folder: io.Folder, head: Head, take tree: BTree) -> Head {
   // The head never points to nodes that a power cut could lose.
-  claim before io.save(_, _, _) { nodes.Writer.finish returned _ }
+  claim before io.Folder.save(_, _, _, _, _) { nodes.Writer.finish returned _ }
   claim before io.File.write_at(_, _, _) { nodes.Writer.finish never returned _ }
-  claim if succeeds { io.save returned _ and save_head(_, result) returned _ }
+  claim if succeeds {
+    io.Folder.save returned _ and save_head(_, result) returned _
+  }
+
   claim if succeeds {
     last BTree.write_changes returned root and result.root == root
   }
@@ -237,15 +260,14 @@ fn Head.is_mostly_garbage(self) -> Bool {
 }
 
 // The head has to be durable, or a power cut could bring back one that names a removed file.
-fn reclaim_space(folder: Path, head: Head, should_compact: Bool) {
-  claim before io.save(_, _, _) { nodes.Writer.finish returned _ }
+fn reclaim_space(folder: io.Folder, head: Head, should_compact: Bool) {
+  claim before io.Folder.save(_, _, _, _, _) { nodes.Writer.finish returned _ }
   claim before save_head(_, saved) {
     last write_next_generation returned copied and saved == copied
   }
 
   claim before io.File.write_at(file, _, _) {
-    file.name == data_path(folder, head.generation + 1).display()
-      and nodes.Writer.finish never returned _
+    is_data_file(file, folder, head.generation + 1) and nodes.Writer.finish never returned _
   }
 
   // A compaction that was interrupted after its commit leaves its old file behind.
@@ -261,10 +283,10 @@ fn reclaim_space(folder: Path, head: Head, should_compact: Bool) {
   remove_data(folder, head.generation)
 }
 
-fn write_next_generation(folder: Path, head: Head) -> Head {
+fn write_next_generation(folder: io.Folder, head: Head) -> Head {
   generation = head.generation + 1
   source = nodes.Reader(open_data(folder, head))
-  var writer = nodes.Writer(io.open_to_write(data_path(folder, generation)), 0)
+  var writer = nodes.Writer(folder.open_to_write(data_name(generation)), 0)
   root = head.root.map(extent => writer.copy_subtree(source, extent))
   Head { generation, root, end: writer.finish() }
 }

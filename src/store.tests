@@ -123,7 +123,7 @@ test "a change succeeds even if there's no room to compact" {
   }
 
   expect both() == "39" and io.list_names("store") == ["data.1", "head"]
-  expect read_head("store").is_mostly_garbage()
+  expect read_head(open_to_edit("store")).is_mostly_garbage()
 
   Fs.free_bytes = 1_000_000
   set_both("new")
@@ -219,7 +219,8 @@ test "a change succeeds even if its compaction meets damage, which is still repo
   io.save("store/data.1", data)
 
   for round in 0..50 { set_both("{round}") }
-  expect read_head("store").is_mostly_garbage() and io.list_names("store") == ["data.1", "head"]
+  expect read_head(open_to_edit("store")).is_mostly_garbage()
+    and io.list_names("store") == ["data.1", "head"]
   expect both() == "49"
   expect everything() fails Damaged { .. }
 }
