@@ -1,3 +1,4 @@
+import file_details
 import random
 import system { FakeDisk }
 
@@ -237,4 +238,11 @@ test "a change leaves alone a store that takes its store's name while it's under
   expect both() == "confirmed"
   var moved = snapshot("moved")
   expect moved.get("a") == copy "new".bytes
+}
+
+test "a private data file is still private after a compaction" {
+  create_filled()
+  file_details.chmod("store/data.1", 0o600)
+  compact("store")
+  expect file_details.metadata("store/data.2", false) is some(file) and file.mode & 0o777 == 0o600
 }
