@@ -246,3 +246,30 @@ test "a private data file is still private after a compaction" {
   compact("store")
   expect file_details.metadata("store/data.2", false) is some(file) and file.mode & 0o777 == 0o600
 }
+
+type Access { mode: Int, user: Int, group: Int }
+type Work = change | compact | compact_by_itself
+
+fn access_to(name: Str) -> Access {
+  file = file_details.metadata("store/{name}", false) else panic("the file was listed")
+  Access { mode: file.mode, user: file.user, group: file.group }
+}
+
+test "who may read or write the store's files never changes" (shared: u8, user: u8, group: u8) {
+  create_filled()
+  access = Access { mode: 0o600 | (Int(shared) & 0o066), user, group }
+  for name in io.list_names("store") {
+    file_details.chown("store/{name}", access.user, access.group)
+    file_details.chmod("store/{name}", access.mode)
+  }
+
+  work = each(Work.all)
+  match work {
+    :change => set_both("new")
+    :compact => compact("store")
+    :compact_by_itself => for value in ["-".repeat(min_garbage), "new"] { set_both(value) }
+  }
+
+  expect io.exists("store/data.1") == (work is :change)
+  expect io.list_names("store").map(name => access_to(name)) == [access, access]
+}
