@@ -33,3 +33,4 @@
   no store, and `init` won't write over its data.
 - A command keeps to the store that STORE named when it began, even if that folder is then renamed
   or a link to it is switched. STORE may be a link, but the files in it may not be symbolic links.
+- The store's files keep their mode and group, and their owner if the command is run as root.

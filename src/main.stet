@@ -31,6 +31,8 @@ claim never uses files except [
   io.Folder.open_or_create,
   io.Folder.lock,
   io.Folder.open_to_write,
+  io.Folder.create_new,
+  io.Folder.sync,
   io.File.write_at,
   io.File.sync,
   store.recover,
@@ -50,6 +52,8 @@ claim never uses files except [
   io.Folder.remove,
   io.Folder.open,
   io.Folder.open_to_write,
+  io.Folder.create_new,
+  io.Folder.sync,
   io.File.size,
   io.File.read_exact,
   io.File.write_at,

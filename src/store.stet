@@ -284,9 +284,18 @@ fn reclaim_space(folder: io.Folder, head: Head, should_compact: Bool) {
 }
 
 fn write_next_generation(folder: io.Folder, head: Head) -> Head {
+  // The new file's name is durable before a head can have it.
+  claim if succeeds { io.Folder.sync(path: "") returned _ }
+  claim before io.Folder.sync(_, _) { io.Folder.create_new returned _ }
+
   generation = head.generation + 1
   source = nodes.Reader(open_data(folder, head))
-  var writer = nodes.Writer(folder.open_to_write(data_name(generation)), 0)
+
+  // It takes the permissions of the file that it replaces.
+  file = folder.create_new(data_name(generation), replacing: data_name(head.generation))
+  folder.sync()
+
+  var writer = nodes.Writer(file, 0)
   root = head.root.map(extent => writer.copy_subtree(source, extent))
   Head { generation, root, end: writer.finish() }
 }
