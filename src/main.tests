@@ -297,3 +297,13 @@ test "a command keeps to one store, whenever another takes that one's name" with
     expect outcome == before or outcome == after
   })
 }
+
+test "check reports a store that has lost its head as damaged" with scenarios {
+  with_sample(() => {
+    scenarios.remove_file("s/head")
+    expect run_command("s check") == CommandResult {
+      exit_code: 3,
+      stderr: "subtree: the store is damaged: the head file is missing\n",
+    }
+  })
+}
