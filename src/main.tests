@@ -307,3 +307,32 @@ test "check reports a store that has lost its head as damaged" with scenarios {
     }
   })
 }
+
+test "whichever file a store loses, every command reports damage" with scenarios {
+  command = each(
+    "find /a",
+    "list /",
+    "list -r /",
+    "search / f",
+    "check",
+    "mkdir /d",
+    "create /d",
+    "rename /a d",
+    "move /a /c",
+    "delete /c",
+    "batch",
+    "compact",
+  )
+  with_sample(() => {
+    compactions = each(0, 1)
+    for _ in 0..compactions { _ = output_of("compact") }
+    (head, data) = ("s/head", "s/data.{compactions + 1}")
+    (lost, kept) = if each(true, false) { (head, data[..]) } else { (data[..], head) }
+    scenarios.remove_file(lost)
+
+    before = scenarios.read_file_bytes(kept)
+    outcome = run_command("s {command}")
+    expect outcome.exit_code == 3 and outcome.stderr.starts_with("subtree: the store is damaged: ")
+    expect scenarios.read_file_bytes(kept) == before and scenarios.read_file_bytes(lost) is none
+  })
+}
