@@ -29,8 +29,8 @@
   code is 0. The next change tries again.
 - A command reports the damage that it meets, and only `check` reads the whole store. A listing
   that meets damage may already have printed some lines.
-- A damaged store isn't repaired or rolled back. One that has lost its `head` file is reported as
-  no store, and `init` won't write over its data.
+- A damaged store isn't repaired or rolled back. One that has lost its `head` file is damaged, and
+  `init` won't write over its data.
 - A command keeps to the store that STORE named when it began, even if that folder is then renamed
   or a link to it is switched. STORE may be a link, but the files in it may not be symbolic links.
 - The store's files keep their mode and group, and their owner if the command is run as root.

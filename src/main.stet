@@ -47,6 +47,7 @@ claim never uses files except [
   io.Folder.open_or_create,
   io.Folder.lock,
   io.Folder.list,
+  io.Folder.exists,
   io.Folder.read,
   io.Folder.save,
   io.Folder.remove,

@@ -336,3 +336,23 @@ test "whichever file a store loses, every command reports damage" with scenarios
     expect scenarios.read_file_bytes(kept) == before and scenarios.read_file_bytes(lost) is none
   })
 }
+
+test "a store that's made and changed while a reader looks isn't taken for damaged" with scenarios {
+  operation = each(1..=20)
+  scenarios.run(main, autostart: false, () => {
+    scenarios.write_file("s/data.1", "")  // An init has got this far.
+    (outcome, made) = sim.pause_at_file_operation(
+      operation,
+      1m,
+      () => run_command("s check"),
+      _ => output_of("init") + output_of("mkdir /a"),
+    )
+
+    if operation == 20 { expect made is none }  // So no operation was left out.
+    expect outcome == CommandResult { exit_code: 0, stdout: "ok: 1 entry\n" }
+      or outcome == CommandResult {
+        exit_code: 1,
+        stderr: "subtree: s: there's no store here (make one with init)\n",
+      }
+  })
+}

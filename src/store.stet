@@ -38,6 +38,8 @@ pub table Problem | message: Str {
 
 fn data_name(generation: Int) -> Text { "data.{generation}" }
 
+fn is_data_name(name: Str) -> Bool { name.strip_prefix("data.")?.parse_digits(10) is not none }
+
 spec fn is_data_file(file: io.File, folder: io.Folder, generation: Int) -> Bool {
   file.name == folder.name_of(data_name(generation))
 }
@@ -79,8 +81,23 @@ fn decode_head(saved: [u8]) -> Head? {
 }
 
 fn read_head(folder: io.Folder) -> Head {
-  saved = folder.read("head") catch io.Error { reason: :missing, .. } { fail Problem.no_store }
+  saved = folder.read("head") catch io.Error { reason: :missing, .. } {
+    if has_lost_head(folder) { fail Damaged { reason: "the head file is missing" } }
+    fail Problem.no_store
+  }
+
   decode_head(saved) else fail Damaged { reason: "the head file can't be read" }
+}
+
+// The head is looked for last, since a store may be made and changed while a reader is looking.
+fn has_lost_head(folder: io.Folder) -> Bool {
+  folder.list().any(entry => is_data_name(entry.name) and not is_blank_data(entry))
+    and not folder.exists("head")
+}
+
+// This is the only data file that's ever made before there's a head.
+fn is_blank_data(entry: io.Entry) -> Bool {
+  entry.name == data_name(Head {}.generation) and entry.stat.size == 0
 }
 
 fn save_head(folder: io.Folder, head: Head) {
@@ -108,12 +125,13 @@ pub fn create(path: Path) {
 
   folder = io.Folder.open_or_create(path)
   _lock = lock(folder)
-  head = Head {}
   for entry in folder.list() {
-    is_blank_data = entry.name == data_name(head.generation) and entry.stat.size == 0
-    if not is_blank_data and not file_trees.is_unfinished(entry.name) { fail Problem.not_empty }
+    if not is_blank_data(entry) and not file_trees.is_unfinished(entry.name) {
+      fail Problem.not_empty
+    }
   }
 
+  head = Head {}
   folder.open_to_write(data_name(head.generation)).sync()
   save_head(folder, head)
 }

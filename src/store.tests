@@ -66,8 +66,16 @@ test "a store isn't made over other files, or over one that has lost its head" {
   expect create("store") fails Problem.not_empty
   io.remove("store/head")
   expect create("store") fails Problem.not_empty
-  expect snapshot("store") fails Problem.no_store
+  expect snapshot("store") fails Damaged { reason: "the head file is missing" }
   expect change("elsewhere", (edit _) => {}) fails Problem.no_store
+}
+
+test "a folder that never had a head is no store, and isn't taken for a damaged one" {
+  (name, contents) = each(("data.1", ""), ("data.csv", "a,b"), ("data.", "a"), ("notes.1", "a"))
+  io.make_folders("store")
+  io.save("store/{name}", contents)
+  expect snapshot("store") fails Problem.no_store
+  expect set_both("new") fails Problem.no_store
 }
 
 test "a damaged head is reported, and isn't taken for an older one" {
