@@ -143,6 +143,7 @@ fn Writer.flush(edit self) {
 pub fn Writer.finish(edit self) -> Size {
   claim if succeeds { @buffer.is_empty() and io.File.sync returned _ }
   claim before io.File.write_at(_, _, _) { io.File.sync never called }
+  claim if succeeds { result == old @buffer_at + old @buffer.size }
 
   @flush()
   @file.sync()

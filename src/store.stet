@@ -71,6 +71,8 @@ spec fn may_remove(generation: Int) -> Bool {
 }
 
 fn encode_head(head: Head) -> List<u8> {
+  claim decode_head(result) == head
+
   encoded = bytes.encode(head)
   concat([crc.crc32c(0, encoded).le_bytes(), encoded])
 }
@@ -81,6 +83,10 @@ fn decode_head(saved: [u8]) -> Head? {
 }
 
 fn read_head(folder: io.Folder) -> Head {
+  claim if succeeds {
+    last io.Folder.read(_, name) returned found and name == "head" and decode_head(found) == result
+  }
+
   saved = folder.read("head") catch io.Error { reason: :missing, .. } {
     if has_lost_head(folder) { fail Damaged { reason: "the head file is missing" } }
     fail Problem.no_store
@@ -102,6 +108,9 @@ fn is_blank_data(entry: io.Entry) -> Bool {
 
 fn save_head(folder: io.Folder, head: Head) {
   claim if succeeds { io.Folder.save(durable: true) returned _ }
+  claim before io.Folder.save(_, name, saved, _, _) {
+    name == "head" and decode_head(saved) == head
+  }
 
   folder.save("head", encode_head(head))
 }
@@ -259,6 +268,14 @@ fn commit(folder: io.Folder, head: Head, take tree: BTree) -> Head {
     last BTree.write_changes returned root and result.root == root
   }
 
+  // A new head names the same file, and ends where the nodes do, so recovery won't cut them off.
+  claim if succeeds {
+    result == head
+      or (result.generation == head.generation
+        and last nodes.Writer.finish returned end
+        and result.end == end)
+  }
+
   // What's been committed is never written over.
   claim before io.File.write_at(_, at, _) { at >= head.end }
 
@@ -302,6 +319,12 @@ fn reclaim_space(folder: io.Folder, head: Head, should_compact: Bool) {
 }
 
 fn write_next_generation(folder: io.Folder, head: Head) -> Head {
+  claim if succeeds {
+    result.generation == head.generation + 1
+      and last nodes.Writer.finish returned end
+      and result.end == end
+  }
+
   // The new file's name is durable before a head can have it.
   claim if succeeds { io.Folder.sync(path: "") returned _ }
   claim before io.Folder.sync(_, _) { io.Folder.create_new returned _ }
