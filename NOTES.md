@@ -5,6 +5,17 @@
 - It doesn't say what a name may be. Names that a path couldn't spell, or that would break a line
   of output, are refused. There's no limit on a name's length.
 - It doesn't say what deleting a folder with entries in it does. That's refused unless asked for.
+- Should a batch have to end with a closing line? Today, if the program that feeds it dies between
+  two lines, the lines so far are committed with exit code 0, which can be half of a swap. A closing
+  line would catch that, but every script would need one.
+- Should a store that was copied with hard links be safe to change? Today the copies share a data
+  file, and a change to the older one cuts off the newer one's confirmed changes. A writer could
+  refuse a data file that has another name, or first copy the whole tree to a new one.
+- Should there be a way to salvage a damaged store? Today a lost or damaged `head` puts the whole
+  tree out of reach. One damaged node stops what's in it from being read or deleted, and stops space
+  from being reclaimed. Salvage could bring back an older tree, so it would have to be asked for.
+- Should a delete work on a full disk? Today it fails and changes nothing, since every change has to
+  write first. The store could keep some space in reserve.
 
 ## Rules that must always hold
 1. No folder is ever inside itself: every entry can be reached from the root.

@@ -34,10 +34,19 @@ that holds the store.
 | `compact` | Reclaims unused space now. That also happens by itself |
 
 Refer to an entry by its path (`/a/b`), by its id (`@7`), or by a path from an id (`@7/b`).
+A NAME that may begin with a dash goes after `--`, or is joined to its option, as in `--as=-x`.
+Otherwise it's read as an option, and `-h` just prints the help and exits with 0.
 
 Exit code 0 confirms that a change is on the disk. 1 is a refusal and 2 a bad command line, and
-neither changes anything. 3 is a damaged store or a failed read or write, and 101 is output that
-couldn't be written. After those two, or a kill, a change is either wholly made or not made at all.
+neither changes anything. 3 is a damaged store or a failed read or write, 101 is output that
+couldn't be written, and 141 is a closed pipe. After those, or a kill, a change is either wholly
+made or not made at all.
+
+A batch can't tell if the program that feeds it died between two lines, and commits the lines that
+it got. So write a generated script to a file first.
+
+To back up a store that's in use, hold its lock while you copy it: `flock demo cp -a demo backup`.
+Don't copy it with hard links (`cp -al`), since a change to either copy can then destroy the other.
 
 ## How it works
 Each entry's record has its parent's id and its own name, and an index maps a parent and a name to
@@ -50,7 +59,8 @@ it. Once over half of the data file, and over 256 KB, is garbage, the change tha
 copies the live nodes to `data.N+1`. Writers take turns, and readers see a snapshot without waiting.
 
 On one machine, a million entries took 75 MB. Loading them took 2 s and 370 MB of memory, since a
-batch is held in memory until it commits. A move took under 10 ms, and a compaction 0.14 s.
+batch is held in memory until it commits. A move took under 10 ms, and a compaction 0.14 s. A move
+or a rename reads each folder above its destination, which takes about 3 ms at a depth of 10,000.
 
 ## What's proved, and what's tested
 ### Proved of the tree, whatever its size and shape
@@ -82,12 +92,16 @@ Where those proofs stop:
 ### Proved of the order of the file operations (src/store.stet)
 - A commit writes only past the committed end. It syncs its nodes before it saves a head with the
   new root, and only succeeds once that's saved. No id is printed before then.
-- A compaction writes only to the next data file, and syncs that before it saves the head.
+- A compaction writes only to the next data file, and syncs that and its name before it saves the
+  head.
+- A new head names the data file that was written, and ends where the writing did. It reads back as
+  it was saved.
 - Recovery removes only a later data file, and cuts the current one only to its committed end.
 - A data file is only removed if it's older than a head that this run has made durable, or newer
   than any that it has read or tried to save. Nothing is removed or cut unless the current one was
   found to be there, and long enough.
 - Each writer takes the lock before it reads the head or lists the folder.
+- The store's files are only reached through an open folder, and never by a path.
 
 These don't model a crash. That they add up to surviving one is only tested, and so is that the lock
 is kept to the end.
@@ -100,6 +114,8 @@ is kept to the end.
   change is also compared with a model that stores whole paths.
 - That damage is reported: flipped bits, short or missing files, values that can't be decoded, and
   records or an index with a loop in them.
+- That a command keeps to one store while another takes its name, and that files keep their
+  permissions.
 - Commands that run at the same time, and trees that are large, wide or deep (test/large.sh).
 
 ### Checked at run time
