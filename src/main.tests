@@ -1,4 +1,5 @@
 // These tests run the real main on a simulated machine.
+import file_details
 import io
 import sim
 import server/scenarios { CommandResult, check_all_or_nothing, check_concurrent, run_command }
@@ -354,5 +355,34 @@ test "a store that's made and changed while a reader looks isn't taken for damag
         exit_code: 1,
         stderr: "subtree: s: there's no store here (make one with init)\n",
       }
+  })
+}
+
+// Copies the store s as `cp -al s b` does.
+fn link_copy() {
+  scenarios.main_host().run_function(() => {
+    {
+      io.make_folders("b")
+      for name in io.list_names("s") { file_details.make_hard_link("s/{name}", "b/{name}") }
+    } catch e {
+      panic("{e}")
+    }
+  })
+}
+
+test "a store and its hard-linked copy each keep their own change" with scenarios {
+  changes = each(["s mkdir /kept", "b mkdir /x"], ["b mkdir /x", "s mkdir /kept"])
+  scenarios.run(main, autostart: false, () => {
+    _ = output_of("init") + output_of("mkdir /a")
+    link_copy()
+    for command in changes {
+      expect run_command(command) == CommandResult { exit_code: 0, stdout: "@2\n" }
+    }
+
+    for (store, name) in [("s", "kept"), ("b", "x")] {
+      expect run_command("{store} list /")
+        == CommandResult { exit_code: 0, stdout: "@1\tfolder\t/a\n@2\tfolder\t/{name}\n" }
+      expect run_command("{store} check").stdout == "ok: 2 entries\n"
+    }
   })
 }
