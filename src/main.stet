@@ -40,6 +40,10 @@ claim never uses files except [
   store.save_head,
 ]
 
+// A file that another store may have is never written to or cut.
+claim before io.File.write_at(file, _, _) { store.is_unshared(file) }
+claim before io.File.resize(file, _) { store.is_unshared(file) }
+
 // The store's path is only used to open its folder, since by the next call it may lead to another.
 claim never uses files except [
   io.Folder.open_to_read,

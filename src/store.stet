@@ -11,6 +11,7 @@
 // link to it is switched, the run keeps to the store that it has locked and read.
 import bytes { Bytes }
 import crc
+import file_details
 import file_trees
 import io
 import system
@@ -68,6 +69,14 @@ spec fn may_remove(generation: Int) -> Bool {
       or (generation > found.generation
         and save_head never failed
         and every save_head(_, saved) returned _ { generation > saved.generation }))
+}
+
+// Whether this run made the file, or has found that it has no other name, in a copy of the store.
+pub spec fn is_unshared(file: io.File) -> Bool {
+  any io.Folder.create_new returned made { made.name == file.name }
+    or any file_details.metadata_of<io.File>(seen) returned found {
+      seen.name == file.name and found.links <= 1
+    }
 }
 
 fn encode_head(head: Head) -> List<u8> {

@@ -7,12 +7,12 @@ with Fs, Disk, FileInfo, FileControl = FakeDisk.new()
 data Refused {}
 
 // Gives two keys, in different leaves, the same value in one change.
-fn set_both(value: Str) {
-  change("store", (edit tree) => for key in ["a", "z"] { tree.put(key, value) })
+fn set_both(value: Str, store: Path = "store") {
+  change(store, (edit tree) => for key in ["a", "z"] { tree.put(key, value) })
 }
 
-fn both() -> Text {
-  var tree = snapshot("store")
+fn both(store: Path = "store") -> Text {
+  var tree = snapshot(store)
   value = tree.get("a") else panic("the key is there")
   expect tree.get("z") == value
   value.utf8_lossy()
@@ -280,4 +280,57 @@ test "who may read or write the store's files never changes" (shared: u8, user: 
 
   expect io.exists("store/data.1") == (work is :change)
   expect io.list_names("store").map(name => access_to(name)) == [access, access]
+}
+
+// Does what `cp -al` does, so even what an interrupted run left behind is shared.
+fn link_copy(from: Path, to: Path) {
+  io.make_folders(to)
+  for name in io.list_names(from) { file_details.make_hard_link("{from}/{name}", "{to}/{name}") }
+  io.sync(to)
+}
+
+type Action = link_copy | change | compact
+type Fault = no_fault | kill(after: FaultPoint) | power_cut(after: FaultPoint, seed: u8)
+type FaultPoint = Int where 0 <= it < 24
+data Step { choice: u8, action: Action, fault: Fault }
+
+// Returns whether the work was confirmed, as it has to be if there's no fault.
+fn run_with(fault: Fault, work: fn() fails Problem | Damaged | io.Error) -> Bool {
+  if fault is :kill(after) { Fs.failing_changes = [after, 0, 0, 0, 0] }
+  if fault is :power_cut(after, _) { Disk.power_loss_after = after }
+
+  var is_confirmed = true
+  work() catch _ { is_confirmed = false }
+  Fs.failing_changes = []
+  Fs.kill_process()
+  if fault is :power_cut(_, seed) { Disk.restart(seed) }
+
+  expect is_confirmed or fault is not :no_fault
+  is_confirmed
+}
+
+test "whatever is done to one hard-linked copy, each has just its own changes" (steps: [Step]) {
+  create_filled()
+  for name in ["copy0", "copy1"] { link_copy("store", "./{name}") }
+  io.remove_tree("store")
+
+  var values: List<Text> = ["old", "old"]
+  for number, step in steps {
+    chosen = Int(step.choice) % values.size
+    store: Path = "copy{chosen}"
+    match step.action {
+      :link_copy => {
+        link_copy(store, "copy{values.size}")
+        values.push(copy values[chosen])
+      }
+      :change => {
+        value = "step {number}"
+        is_confirmed = run_with(step.fault, () => set_both(value, store))
+        if is_confirmed or both(store) == value { values[chosen] = value }
+      }
+      :compact => _ = run_with(step.fault, () => compact(store))
+    }
+
+    for index, value in values { expect both("copy{index}") == value }
+  }
 }
