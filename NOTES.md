@@ -8,9 +8,6 @@
 - Should a batch have to end with a closing line? Today, if the program that feeds it dies between
   two lines, the lines so far are committed with exit code 0, which can be half of a swap. A closing
   line would catch that, but every script would need one.
-- Should a store that was copied with hard links be safe to change? Today the copies share a data
-  file, and a change to the older one cuts off the newer one's confirmed changes. A writer could
-  refuse a data file that has another name, or first copy the whole tree to a new one.
 - Should there be a way to salvage a damaged store? Today a lost or damaged `head` puts the whole
   tree out of reach. One damaged node stops what's in it from being read or deleted, and stops space
   from being reclaimed. Salvage could bring back an older tree, so it would have to be asked for.
@@ -26,6 +23,8 @@
 6. Whenever the process is killed, even during recovery, the store reopens wholly before or wholly
    after the interrupted change, and every confirmed change is still there.
 7. Damaged data is reported, and is never passed off as the tree.
+8. Nothing that's done to one copy of a store changes or damages the tree in another, even if they
+   share files by hard links. A copy has to be made under the store's lock.
 
 ## Other rules
 - Names are compared and sorted byte by byte, so case and accents matter.
@@ -44,4 +43,7 @@
   `init` won't write over its data.
 - A command keeps to the store that STORE named when it began, even if that folder is then renamed
   or a link to it is switched. STORE may be a link, but the files in it may not be symbolic links.
+- The first change to a store that shares its data file copies the whole tree, even if it changes
+  nothing. So, like `compact`, it fails with exit code 3 if any node is damaged. A change that's
+  refused copies nothing.
 - The store's files keep their mode and group, and their owner if the command is run as root.

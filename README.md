@@ -46,7 +46,9 @@ A batch can't tell if the program that feeds it died between two lines, and comm
 it got. So write a generated script to a file first.
 
 To back up a store that's in use, hold its lock while you copy it: `flock demo cp -a demo backup`.
-Don't copy it with hard links (`cp -al`), since a change to either copy can then destroy the other.
+A copy that's made that way is a store of its own, even with hard links (`cp -al`). The first change
+to a store that shares its data takes the time and the room of a compaction. If there isn't room, it
+fails with exit code 3, and every copy's tree is as it was.
 
 ## How it works
 Each entry's record has its parent's id and its own name, and an index maps a parent and a name to
@@ -56,7 +58,9 @@ Both are kept in a copy-on-write B+ tree with checksummed nodes (src/btree.stet)
 new nodes to `data.N`, syncs them, and commits by renaming a new `head` file into place
 (src/store.stet). Recovery just discards what the head doesn't point to, and the next writer does
 it. Once over half of the data file, and over 256 KB, is garbage, the change that finds this also
-copies the live nodes to `data.N+1`. Writers take turns, and readers see a snapshot without waiting.
+copies the live nodes to `data.N+1`. A data file that has another hard link is only read: a change
+writes the whole tree to `data.N+1` instead. Writers take turns, and readers see a snapshot without
+waiting.
 
 On one machine, a million entries took 75 MB. Loading them took 2 s and 370 MB of memory, since a
 batch is held in memory until it commits. A move took under 10 ms, and a compaction 0.14 s. A move
@@ -90,10 +94,12 @@ Where those proofs stop:
 - They begin once a command has been parsed and passed to its function in src/tree.stet.
 
 ### Proved of the order of the file operations (src/store.stet)
-- A commit writes only past the committed end. It syncs its nodes before it saves a head with the
-  new root, and only succeeds once that's saved. No id is printed before then.
-- A compaction writes only to the next data file, and syncs that and its name before it saves the
-  head.
+- A commit syncs its nodes before it saves a head with the new root, and only succeeds once that's
+  saved. No id is printed before then. In the current data file, it writes only past the committed
+  end.
+- A compaction, or a commit to a store that shares its data, writes only to the next data file, and
+  syncs that and its name before it saves a head that names it.
+- A data file is only written to or cut if this run made it, or found that it has just one name.
 - A new head names the data file that was written, and ends where the writing did. It reads back as
   it was saved.
 - Recovery removes only a later data file, and cuts the current one only to its committed end.

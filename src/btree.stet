@@ -50,6 +50,11 @@ pub fn BTree.write_changes(take self, edit writer: nodes.Writer) -> Extent {
   writer.write_changes(take @root)
 }
 
+// Writes the whole tree, with its changes, to another file, and returns its root there.
+pub fn BTree.write_all(take self, edit writer: nodes.Writer) -> Extent {
+  writer.write_all(@reader, take @root)
+}
+
 // The child of a branch whose range has `key`. The first child of all has the empty key as its
 // lower bound, so there always is one.
 fn child_index(branch: Node, key: [u8]) -> Int {

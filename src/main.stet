@@ -1,5 +1,6 @@
 // The command line: subtree STORE COMMAND ...
 import cli
+import file_details
 import io
 import system
 import ./batch
@@ -59,6 +60,7 @@ claim never uses files except [
   io.Folder.open_to_write,
   io.Folder.create_new,
   io.Folder.sync,
+  file_details.metadata_of,
   io.File.size,
   io.File.read_exact,
   io.File.write_at,

@@ -112,8 +112,19 @@ pub fn Writer.write_changes(edit self, take link: Link) -> Extent {
   }
 }
 
-// Copies a node, and all the nodes beneath it, from another file.
-pub fn Writer.copy_subtree(edit self, source: Reader, extent: Extent) -> Extent {
+// Writes every node at or beneath `link`. Those that haven't changed are copied from another file.
+pub fn Writer.write_all(edit self, source: Reader, take link: Link) -> Extent {
+  match take link {
+    :saved(extent) => @copy_subtree(source, extent)
+    :changed(node) => {
+      var children = List<Extent>()
+      for child in take node.children { children.push(@write_all(source, child)) }
+      @write(SavedNode { cells: take node.cells, children })
+    }
+  }
+}
+
+fn Writer.copy_subtree(edit self, source: Reader, extent: Extent) -> Extent {
   var node = source.read_saved(extent)
   for edit child in node.children { child = @copy_subtree(source, child) }
   @write(node)

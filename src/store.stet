@@ -7,6 +7,9 @@
 // To reclaim space, the nodes still in use are copied to the next generation's data file, which is
 // committed in the same way.
 //
+// A copy of the store that was made with hard links has the same data file, under another lock. So
+// a data file with more than one name is only read, and a change goes to the next generation's.
+//
 // A run opens the folder once, and finds every file through it. So if the folder is renamed, or a
 // link to it is switched, the run keeps to the store that it has locked and read.
 import bytes { Bytes }
@@ -237,8 +240,9 @@ pub fn compact(path: Path) {
 }
 
 // Discards what an interrupted run left uncommitted, and returns the data file, ready to be added
-// to. It touches nothing that the head points to, so it's safe to interrupt in turn.
-fn recover(folder: io.Folder, head: Head) -> io.File {
+// to, or none if it's shared. It touches nothing that the head points to, so it's safe to interrupt
+// in turn.
+fn recover(folder: io.Folder, head: Head) -> io.File? {
   claim before remove_data(_, generation) { generation > head.generation }
   claim before io.File.resize(file, size) {
     is_data_file(file, folder, head.generation) and size == head.end
@@ -251,12 +255,15 @@ fn recover(folder: io.Folder, head: Head) -> io.File {
     io.File.resize,
     io.File.sync,
   ]
-  claim if succeeds { is_data_file(result, folder, head.generation) }
+  claim if succeeds and result is some(file) { is_data_file(file, folder, head.generation) }
 
   remove_data(folder, head.generation + 1)
 
-  // Writing over the leftovers wouldn't do: a block whose sync failed can stay lost until it's cut.
+  // A copy is made under the lock, so a file that has one name can't gain another during this run.
   file = folder.open_to_write(data_name(head.generation), create: false)
+  if file_details.metadata_of(file).links > 1 { return none }
+
+  // Writing over the leftovers wouldn't do: a block whose sync failed can stay lost until it's cut.
   if file.size() > head.end {
     file.resize(head.end)
     file.sync()
@@ -266,6 +273,22 @@ fn recover(folder: io.Folder, head: Head) -> io.File {
 }
 
 fn commit(folder: io.Folder, head: Head, take tree: BTree) -> Head {
+  claim before save_head(_, saved) { saved == head or nodes.Writer.finish returned _ }
+  claim if succeeds { last save_head(_, saved) returned _ and saved == result }
+  claim if succeeds {
+    (last commit_in_place(_, _, _, _) returned added and result == added)
+      or (last commit_next_generation(_, _, _) returned copied and result == copied)
+  }
+
+  if recover(folder, head) is some(file) { return commit_in_place(folder, head, file, tree) }
+
+  // The data file is shared. One that's older still has to go first, or nothing would remove it.
+  save_head(folder, head)  // The run that wrote it may not have synced it.
+  remove_data(folder, head.generation - 1)
+  commit_next_generation(folder, head, tree)
+}
+
+fn commit_in_place(folder: io.Folder, head: Head, take file: io.File, take tree: BTree) -> Head {
   // The head never points to nodes that a power cut could lose.
   claim before io.Folder.save(_, _, _, _, _) { nodes.Writer.finish returned _ }
   claim before io.File.write_at(_, _, _) { nodes.Writer.finish never returned _ }
@@ -288,7 +311,7 @@ fn commit(folder: io.Folder, head: Head, take tree: BTree) -> Head {
   // What's been committed is never written over.
   claim before io.File.write_at(_, at, _) { at >= head.end }
 
-  var writer = nodes.Writer(recover(folder, head), head.end.round_up(block_size))
+  var writer = nodes.Writer(file, head.end.round_up(block_size))
   root = tree.write_changes(edit writer)
   end = writer.finish()
 
@@ -305,6 +328,17 @@ fn Head.is_mostly_garbage(self) -> Bool {
 
 // The head has to be durable, or a power cut could bring back one that names a removed file.
 fn reclaim_space(folder: io.Folder, head: Head, should_compact: Bool) {
+  claim never uses files except [files.read, remove_data, commit_next_generation]
+
+  // A run that was interrupted after it committed a new data file leaves the old one behind.
+  remove_data(folder, head.generation - 1)
+  if not should_compact { return }
+
+  _ = commit_next_generation(folder, head, BTree(open_data(folder, head), head.root))
+  remove_data(folder, head.generation)
+}
+
+fn commit_next_generation(folder: io.Folder, head: Head, take tree: BTree) -> Head {
   claim before io.Folder.save(_, _, _, _, _) { nodes.Writer.finish returned _ }
   claim before save_head(_, saved) {
     last write_next_generation returned copied and saved == copied
@@ -314,20 +348,22 @@ fn reclaim_space(folder: io.Folder, head: Head, should_compact: Bool) {
     is_data_file(file, folder, head.generation + 1) and nodes.Writer.finish never returned _
   }
 
-  // A compaction that was interrupted after its commit leaves its old file behind.
-  remove_data(folder, head.generation - 1)
-  if not should_compact { return }
+  claim if succeeds {
+    io.Folder.save returned _ and save_head(_, result) returned _
+  }
 
-  compacted = write_next_generation(folder, head) catch e {
+  claim if succeeds { last BTree.write_all returned root and result.root == root }
+
+  committed = write_next_generation(folder, head, tree) catch e {
     remove_data(folder, head.generation + 1)  // The disk may be full.
     fail e
   }
 
-  save_head(folder, compacted)
-  remove_data(folder, head.generation)
+  save_head(folder, committed)
+  committed
 }
 
-fn write_next_generation(folder: io.Folder, head: Head) -> Head {
+fn write_next_generation(folder: io.Folder, head: Head, take tree: BTree) -> Head {
   claim if succeeds {
     result.generation == head.generation + 1
       and last nodes.Writer.finish returned end
@@ -339,13 +375,12 @@ fn write_next_generation(folder: io.Folder, head: Head) -> Head {
   claim before io.Folder.sync(_, _) { io.Folder.create_new returned _ }
 
   generation = head.generation + 1
-  source = nodes.Reader(open_data(folder, head))
 
   // It takes the permissions of the file that it replaces.
   file = folder.create_new(data_name(generation), replacing: data_name(head.generation))
   folder.sync()
 
   var writer = nodes.Writer(file, 0)
-  root = head.root.map(extent => writer.copy_subtree(source, extent))
+  root = tree.write_all(edit writer)
   Head { generation, root, end: writer.finish() }
 }

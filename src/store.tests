@@ -256,7 +256,7 @@ test "a private data file is still private after a compaction" {
 }
 
 type Access { mode: Int, user: Int, group: Int }
-type Work = change | compact | compact_by_itself
+type Work = change | change_when_shared | compact | compact_by_itself
 
 fn access_to(name: Str) -> Access {
   file = file_details.metadata("store/{name}", false) else panic("the file was listed")
@@ -274,6 +274,10 @@ test "who may read or write the store's files never changes" (shared: u8, user: 
   work = each(Work.all)
   match work {
     :change => set_both("new")
+    :change_when_shared => {
+      link_copy("store", "copy")
+      set_both("new")
+    }
     :compact => compact("store")
     :compact_by_itself => for value in ["-".repeat(min_garbage), "new"] { set_both(value) }
   }
@@ -333,4 +337,61 @@ test "whatever is done to one hard-linked copy, each has just its own changes" (
 
     for index, value in values { expect both("copy{index}") == value }
   }
+}
+
+test "only the first change to a shared store copies it, and a refused one doesn't" {
+  create_filled()
+  link_copy("store", "copy")
+  before = copy Fs.files
+  expect change("store", (edit tree) => {
+    tree.put("a", "new")
+    if tree.get("a") is not none { fail Refused {} }
+  }) fails Refused {}
+
+  expect Fs.files == before
+
+  for value in ["second", "third"] {
+    set_both(value)
+    set_both(value, "copy")
+    expect io.list_names("store") == ["data.2", "head"] and everything().size == 10
+    expect io.list_names("copy") == ["data.1", "head"]  // It has that file to itself by now.
+  }
+}
+
+test "with no room to copy a shared store, a change fails and leaves nothing behind" {
+  create_filled()
+  link_copy("store", "copy")
+  Fs.free_bytes = each(0, 100, 10_000)
+  expect set_both("new") fails io.Error { reason: :full, .. }
+  expect both() == "old" and both("copy") == "old" and io.list_names("store") == ["data.1", "head"]
+
+  Fs.free_bytes = 20_000
+  set_both("new")
+  expect both() == "new" and both("copy") == "old"
+}
+
+test "a store that's copied after a killed compaction is left with one data file" {
+  create_filled()
+  kill_during(() => compact("store"))
+  link_copy("store", "copy")
+
+  Disk.power_loss_after = each(0..20)
+  set_both("new") catch _ {}
+  Disk.restart(each(0..3))
+  expect both() is "old" | "new" and both("copy") == "old"
+
+  set_both("newer")
+  expect io.list_names("store").count(name => is_data_name(name)) == 1
+}
+
+// Earlier versions added to a shared file, and a power cut can take back just one copy's head.
+test "a copy that's behind doesn't cut the other's changes off their shared file" {
+  create_filled()
+  older_head = io.read("store/head")
+  set_both("ahead")
+  link_copy("store", "copy")
+  io.save("copy/head", older_head)
+
+  if each(true, false) { compact("copy") } else { set_both("old", "copy") }
+  expect both() == "ahead" and both("copy") == "old"
 }
