@@ -122,6 +122,8 @@ is kept to the end.
   records or an index with a loop in them.
 - That a command keeps to one store while another takes its name, and that files keep their
   permissions.
+- That hard-linked copies keep their own trees, with changes and compactions in any order, at the
+  same time, killed or out of room (also test/links.py).
 - Commands that run at the same time, and trees that are large, wide or deep (test/large.sh).
 
 ### Checked at run time

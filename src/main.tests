@@ -364,6 +364,7 @@ fn link_copy() {
     {
       io.make_folders("b")
       for name in io.list_names("s") { file_details.make_hard_link("s/{name}", "b/{name}") }
+      io.sync("b")
     } catch e {
       panic("{e}")
     }
@@ -384,5 +385,29 @@ test "a store and its hard-linked copy each keep their own change" with scenario
         == CommandResult { exit_code: 0, stdout: "@1\tfolder\t/a\n@2\tfolder\t/{name}\n" }
       expect run_command("{store} check").stdout == "ok: 2 entries\n"
     }
+  })
+}
+
+test "whatever fails, a shared store is changed whole or not at all, and alone" with scenarios {
+  // It's b that's changed, since the fake disk keeps the shared bytes under the name s/data.1. If
+  // that name were left over, `check_all_or_nothing` would take the bytes away with it.
+  command = each("b move /a /c", "b compact")
+  with_sample(() => {
+    link_copy()
+    before = listing_of("s")
+
+    // If only removing the old file fails, that's a warning, and the next change removes it.
+    reads: List<Text> = ["s list -r /", "s check", "b list -r /", "b check"]
+    check_all_or_nothing(command, reads: reads, ignored_files: ["b/data.1"])
+    expect listing_of("s") == before
+  })
+}
+
+test "hard-linked copies can be read, changed and compacted at the same time" with scenarios {
+  first = each("s mkdir /kept", "s compact", "s list -r /")
+  second = each("b delete -r /a", "b compact", "s mkdir /too")
+  with_sample(() => {
+    link_copy()
+    check_concurrent(first, second, reads: ["s list -r /", "b list -r /"])
   })
 }

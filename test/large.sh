@@ -28,6 +28,15 @@ same "$("$PROGRAM" large search / f7 | grep -c '')" 10000
 "$PROGRAM" large compact
 same "$("$PROGRAM" large check)" "ok: 1,010,102 entries"
 
+# A hard-linked copy is written out by its first change, and only by that one.
+flock large cp -al large linked
+"$PROGRAM" linked rename /other copied
+before=$(stored_bytes linked)
+"$PROGRAM" linked move /copied/top /
+at_most $(($(stored_bytes linked) - before)) 65536
+test -f linked/data.3
+same "$("$PROGRAM" linked check)" "ok: 1,010,102 entries"
+
 # Deleting them gives the space back.
 "$PROGRAM" large delete -r /other/top
 at_most "$(stored_bytes large)" 4096
