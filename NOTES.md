@@ -1,18 +1,8 @@
 # Notes
 
 ## Open questions about the spec
-- The spec gives a file no contents, so here a file is just an entry that can't have children.
-- It doesn't say what a name may be. Names that a path couldn't spell, or that would break a line
-  of output, are refused. There's no limit on a name's length.
-- It doesn't say what deleting a folder with entries in it does. That's refused unless asked for.
-- Should a batch have to end with a closing line? Today, if the program that feeds it dies between
-  two lines, the lines so far are committed with exit code 0, which can be half of a swap. A closing
-  line would catch that, but every script would need one.
-- Should there be a way to salvage a damaged store? Today a lost or damaged `head` puts the whole
-  tree out of reach. One damaged node stops what's in it from being read or deleted, and stops space
-  from being reclaimed. Salvage could bring back an older tree, so it would have to be asked for.
-- Should a delete work on a full disk? Today it fails and changes nothing, since every change has to
-  write first. The store could keep some space in reserve.
+- With `--require-end`, may a comment or spaces after `end` lack the last newline? Today that line
+  is refused by its number, like any last line with no newline, though the work before it is whole.
 
 ## Rules that must always hold
 1. No folder is ever inside itself: every entry can be reached from the root.
@@ -25,22 +15,33 @@
 7. Damaged data is reported, and is never passed off as the tree.
 8. Nothing that's done to one copy of a store changes or damages the tree in another, even if they
    share files by hard links. A copy has to be made under the store's lock.
+9. With `--require-end`, a script that's cut off at any byte before the newline of its `end` line
+   changes nothing.
 
 ## Other rules
+- A file has no contents. It's just an entry that can't have children.
 - Names are compared and sorted byte by byte, so case and accents matter.
 - A name is UTF-8 with no slash, control character or text-direction mark, and isn't `.` or `..`.
+  There's no limit on its length.
 - Doubled and trailing slashes in a path are ignored.
 - The root is `@0`, and can't be moved, renamed or deleted.
 - A move or a rename to where the entry already is succeeds. One never replaces another entry.
+- A folder that has entries is only deleted with `-r`.
+- A delete on a full disk fails and changes nothing, since every change has to write first.
 - Ids count up from 1, and a change that's refused doesn't use any up.
 - In a batch, each line sees the earlier lines' changes, and blank lines and `#` comments are
   skipped. A line that can't be parsed refuses the batch, and so does a last line with no newline.
+- With `--require-end`, a script has to close with a line whose only word is `end`, which is read
+  like any other line. `end` with more words is a bad line, and so is any line after `end` but a
+  blank one or a comment. Without the option, `end` is an unknown command.
+- A script that stops before its `end` line is refused as incomplete, whatever is in a line that it
+  stops partway through. A batch's first fault is the one reported, and a missing `end` comes last.
 - If a change is committed but space can't be reclaimed after it, that's a warning, and the exit
   code is 0. The next change tries again.
 - A command reports the damage that it meets, and only `check` reads the whole store. A listing
   that meets damage may already have printed some lines.
-- A damaged store isn't repaired or rolled back. One that has lost its `head` file is damaged, and
-  `init` won't write over its data.
+- A damaged store isn't repaired, salvaged or rolled back: it has to be restored from a backup. One
+  that has lost its `head` file is damaged, and `init` won't write over its data.
 - A command keeps to the store that STORE named when it began, even if that folder is then renamed
   or a link to it is switched. STORE may be a link, but the files in it may not be symbolic links.
 - The first change to a store that shares its data file copies the whole tree, even if it changes
