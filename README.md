@@ -29,7 +29,7 @@ that holds the store.
 | `rename ENTRY NAME` | Gives the entry another name in its folder |
 | `move ENTRY FOLDER [--as NAME]` | Moves the entry, and all beneath it, into the folder |
 | `delete [-r] ENTRY` | Deletes a file or an empty folder, or with `-r` a whole subtree |
-| `batch` | Makes the changes on standard input, all or nothing. Each is a line, quoted as in a shell |
+| `batch [--require-end]` | Makes the changes on standard input, all or nothing. Each is a line, quoted as in a shell |
 | `check` | Reads the whole store, and reports any damage |
 | `compact` | Reclaims unused space now. That also happens by itself |
 
@@ -42,8 +42,14 @@ neither changes anything. 3 is a damaged store or a failed read or write, 101 is
 couldn't be written, and 141 is a closed pipe. After those, or a kill, a change is either wholly
 made or not made at all.
 
-A batch can't tell if the program that feeds it died between two lines, and commits the lines that
-it got. So write a generated script to a file first.
+For a generated script, use `batch --require-end`, and have the generator print the line `end` last.
+If it dies before that, the batch is refused as incomplete. A plain `batch` can't tell that its
+input stopped between two lines, and commits the lines that it got.
+
+    $ printf '%s\n' 'rename /old older' | subtree demo batch --require-end
+    subtree: the script is incomplete: it has no whole end line
+    $ printf '%s\n' 'rename /old older' 'mkdir /old' end | subtree demo batch --require-end
+    @5
 
 To back up a store that's in use, hold its lock while you copy it: `flock demo cp -a demo backup`.
 A copy that's made that way is a store of its own, even with hard links (`cp -al`). The first change

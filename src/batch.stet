@@ -9,15 +9,18 @@ import ./tree
 import ./tree_laws { is_safe_change, starts_sound }
 
 pub data BadLine { number: Int, reason: Text }
+pub data Incomplete {}  // The script stops before the end line that it was to have.
 data Unparsable { reason: Text }
 
-// Returns none for a line that's blank, or only has a comment.
-fn parse(line: [u8]) -> Command? {
+// A line that's blank, or only has a comment, has no words.
+fn split(line: [u8]) -> List<Text> {
   text = (line.strip_suffix("\r") else line).utf8()
     else fail Unparsable { reason: "it isn't UTF-8" }
-  words = shlex.split(text, skip_comments: true)
+  shlex.split(text, skip_comments: true)
     else fail Unparsable { reason: "it has an open quote, or ends with a backslash" }
-  if words.is_empty() { return none }
+}
+
+fn parse(words: [Text]) -> Command {
   if parse_creation(words) is some(creation) { return creation }
 
   command = cli.parse<Command>("batch", words.map(word => word[..])) catch e {
@@ -41,7 +44,7 @@ fn parse_creation(words: [Text]) -> Command? {
 }
 
 // Makes each line's change in turn, and returns the ids of the entries that were created.
-pub fn apply(edit db: BTree, script: [u8]) -> List<Id> {
+pub fn apply(edit db: BTree, script: [u8], require_end: Bool) -> List<Id> {
   claim if succeeds { commands.apply never failed }
   claim every saved: Contents {
     if succeeds and starts_sound(old db, saved) and lists_truly(saved) {
@@ -49,7 +52,7 @@ pub fn apply(edit db: BTree, script: [u8]) -> List<Id> {
     }
   }
 
-  var created = List<Id>(), rest = script, number = 0
+  var created = List<Id>(), rest = script, number = 0, has_ended = false
   while not rest.is_empty() {
     // The lines so far, taken together, are one safe change.
     invariant every saved: Contents {
@@ -61,17 +64,36 @@ pub fn apply(edit db: BTree, script: [u8]) -> List<Id> {
     number += 1
 
     // If the script's writer died, what's left of `delete -r /a/b` could be `delete -r /a`.
-    (line, some(following)) = rest.cut('\n')
-      else fail BadLine { number, reason: "it has no newline, so it may have been cut short" }
+    (line, some(following)) = rest.cut('\n') else {
+      if require_end and not has_ended { fail Incomplete {} }
+      fail BadLine { number, reason: "it has no newline, so it may have been cut short" }
+    }
+
     rest = following
 
-    command = parse(line) catch e { fail BadLine { number, reason: e.reason } }
-    id = commands.apply(edit db, command else continue) catch tree.Refusal(refusal) {
+    words = split(line) catch e { fail BadLine { number, reason: e.reason } }
+    if words.is_empty() { continue }
+    if has_ended {
+      fail BadLine { number, reason: "only blank lines and comments may follow end" }
+    }
+
+    if require_end and words[0] == "end" {
+      if words.size > 1 {
+        fail BadLine { number, reason: "end has to be alone on its line" }
+      }
+
+      has_ended = true
+      continue
+    }
+
+    command = parse(words) catch e { fail BadLine { number, reason: e.reason } }
+    id = commands.apply(edit db, command) catch tree.Refusal(refusal) {
       fail BadLine { number, reason: refusal.message() }
     }
 
     if id is some(new) { created.push(new) }
   }
 
+  if require_end and not has_ended { fail Incomplete {} }
   created
 }

@@ -16,7 +16,7 @@ pub type Command =
   | rename(entry: Address, name: Name)  // give an entry another name in its folder
   | move(entry: Address, folder: Address, Moving)  // move an entry and all beneath it into a folder
   | delete(entry: Address, Deleting)  // delete a file or an empty folder
-  | batch  // make the changes on standard input, one to a line, all or nothing
+  | batch(Batching)  // make the changes on standard input, one to a line, all or nothing
   | check  // read the whole store, and report any damage
   | compact  // reclaim unused space now, without waiting for that to happen by itself
 
@@ -32,10 +32,15 @@ pub data Deleting {
   recursive: Bool,  // delete everything beneath the folder too
 }
 
+pub data Batching {
+  require_end: Bool,  // refuse a script that doesn't close with the line `end`
+}
+
 pub Command is cli.Cli
 Listing is cli.Cli { recursive as "-r --recursive" }
 Moving is cli.Cli { name as "--as NAME" }
 Deleting is cli.Cli { recursive as "-r --recursive" }
+Batching is cli.Cli { require_end as "--require-end" }
 
 // Makes a command's change to the tree, and returns the id of the entry that it created, if any.
 pub fn apply(edit db: BTree, command: Command) -> Id? {

@@ -81,14 +81,14 @@ fn make_change(store_path: Path, command: Command) {
   if created is some(id) { Console.print("@{id}") }
 }
 
-fn run_batch(store_path: Path) {
+fn run_batch(store_path: Path, require_end: Bool) {
   claim before store.commit(_, _, _) { batch.apply returned _ }
   claim before Console.print(_) { store.change returned _ }
   claim if succeeds { store.change returned _ }
   claim store.change.calls.size <= 1
 
   script = io.read_stdin()  // This comes first, so that a slow pipe doesn't hold up other writers.
-  created = store.change(store_path, (edit db) => batch.apply(edit db, script))
+  created = store.change(store_path, (edit db) => batch.apply(edit db, script, require_end))
   for id in created { Console.print("@{id}") }
 }
 
@@ -137,7 +137,7 @@ fn run(store_path: Path, command: Command) {
     :mkdir(_) | :create(_) | :rename(_, _) | :move(_, _, _) | :delete(_, _) => {
       make_change(store_path, command)
     }
-    :batch => run_batch(store_path)
+    :batch(batching) => run_batch(store_path, batching.require_end)
     :check => check_store(store_path)
     :compact => store.compact(store_path)
   }
@@ -153,6 +153,8 @@ fn main() -> u8 {
     return match e {
       tree.Refusal(refusal) => report(exit_refused, refusal.message())
       batch.BadLine(line) => report(exit_refused, "line {line.number}: {line.reason}")
+      batch.Incomplete(_) =>
+        report(exit_refused, "the script is incomplete: it has no whole end line")
       store.Problem(problem) => report(exit_refused, "{options.store.text()}: {problem.message}")
       Damaged(damage) => report(exit_failed, "the store is damaged: {damage.reason}")
       io.Error(error) => report(exit_failed, "{error}")

@@ -149,6 +149,70 @@ test "one bad line refuses the whole batch" with scenarios {
   })
 }
 
+const incomplete = "the script is incomplete: it has no whole end line"
+const after_end = "only blank lines and comments may follow end"
+
+test "a batch that requires an end line is only made if it has one" with scenarios {
+  scenarios.run(main, autostart: false, () => {
+    _ = output_of("init")
+    script =
+      "mkdir /live\nmkdir /next\ncreate /next/end\n  end  # all there\n\n# made by a script\n"
+    expect output_of("batch --require-end", script) == "@1\n@2\n@3\n"
+
+    expect_refusal("batch --require-end", incomplete, "mkdir /spare\nrename /live old\n")
+    expect_refusal("batch --require-end", incomplete, "")
+    two_ends = "rename /live old\nend\nrename /next live\nend\n"
+    expect_refusal("batch --require-end", "line 3: {after_end}", two_ends)
+    expect_refusal("batch", "line 2: unknown command end", "delete -r /next\nend\n")
+
+    swap = "rename /live old\nrename /next live\nmkdir /next\nend\n"
+    expect output_of("batch --require-end", swap) == "@4\n"
+    expect output_of("list -r /")
+      == "@2\tfolder\t/live\n@3\tfile\t/live/end\n@4\tfolder\t/next\n@1\tfolder\t/old\n"
+  })
+}
+
+test "an end line is read like any other, and may be all that there is" with scenarios {
+  with_sample(
+    () => for script in ["end\n", "end\r\n\r\n", "\n\t'end' #\n  \n# end\n"] {
+      expect output_of("batch --require-end", script) == ""
+    }
+  )
+}
+
+test "a script's first fault is reported, and a missing end line comes last" with scenarios {
+  with_sample(
+    () => for (lines, message) in [
+      ("end\nend\n", "line 3: {after_end}"),
+      ("end\n\n# more\nfrob\n", "line 5: {after_end}"),
+      ("end\n'open\n", "line 3: it has an open quote, or ends with a backslash"),
+      ("end\ndelete /c/d", "line 3: it has no newline, so it may have been cut short"),
+      ("end\n# more", "line 3: it has no newline, so it may have been cut short"),
+      ("end now\nend\n", "line 2: end has to be alone on its line"),
+      ("end ''\n", "line 2: end has to be alone on its line"),
+      ("end#x\n", "line 2: unknown command \"end#x\""),
+      ("frob\n", "line 2: unknown command frob"),
+      ("delete /x\nend\nend\n", "line 2: /x doesn't exist"),
+      ("delete /x\nmkdir /cut", "line 2: /x doesn't exist"),
+      ("delete /x", "{incomplete}"),
+      ("# end\n", "{incomplete}"),
+    ] {
+      expect_refusal("batch --require-end", message, "mkdir /c/d\n{lines}")
+    }
+  )
+}
+
+test "a script that's cut at any byte before its end line's newline is refused" with scenarios {
+  script = "{swap_names}\n# end\ncreate '/a/é end'\r\nrename @5 end\n end # done\r\n"
+  with_sample(() => {
+    for size in 0..script.size {
+      expect_refusal("batch --require-end", incomplete, script.bytes[..size])
+    }
+
+    expect output_of("batch --require-end", script) == "@5\n"
+  })
+}
+
 test "a bad command line exits with 2, and a damaged store with 3" with scenarios {
   with_sample(() => {
     expect run_command("s mkdir a").exit_code == 2

@@ -44,8 +44,8 @@ same "$("$PROGRAM" large check)" "ok: 1 entry"
 
 # One folder with 200,000 files, added out of order.
 "$PROGRAM" wide init
-awk 'BEGIN { for (i = 0; i < 200000; i++) print "create /" (i * 7919) % 200000 }' \
-  | "$PROGRAM" wide batch > /dev/null
+awk 'BEGIN { for (i = 0; i < 200000; i++) print "create /" (i * 7919) % 200000; print "end" }' \
+  | "$PROGRAM" wide batch --require-end > /dev/null
 "$PROGRAM" wide list / | cut -f3 > names
 LC_ALL=C sort -c names
 same "$(grep -c '' names)" 200000
