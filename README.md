@@ -118,6 +118,11 @@ Where those proofs stop:
 These don't model a crash. That they add up to surviving one is only tested, and so is that the lock
 is kept to the end.
 
+### Proved of `batch --require-end` (src/batch.stet)
+A batch is only committed if its input has a line whose only word is `end`, with its newline, and
+just blank lines and comments after it. Such an input is never called incomplete. Reading the
+option, how a line is split into words, and which fault is reported are only tested.
+
 ### Only tested
 - That a change is all or nothing, and stays once it's confirmed: with simulated kills, power cuts
   and disk failures, also during recovery and compaction, and with real kills (test/kill.py).

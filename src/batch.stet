@@ -43,9 +43,28 @@ fn parse_creation(words: [Text]) -> Command? {
   }
 }
 
+spec fn words_of(line: [u8]) -> List<Text>? {
+  shlex.split(try (line.strip_suffix("\r") else line).utf8(), skip_comments: true)
+}
+
+// Whether these are whole lines, none of which has a word.
+spec fn is_only_comments(lines: [u8]) -> Bool {
+  (line, some(rest)) = lines.cut('\n') else return lines.is_empty()
+  words_of(line) is some([]) and is_only_comments(rest)
+}
+
+// Whether there's a line with just the word end, and its newline, and no words after the first
+// such.
+spec fn closes_with_end(script: [u8]) -> Bool {
+  (line, some(rest)) = script.cut('\n') else return false
+  if words_of(line) is some(["end"]) { is_only_comments(rest) } else { closes_with_end(rest) }
+}
+
 // Makes each line's change in turn, and returns the ids of the entries that were created.
 pub fn apply(edit db: BTree, script: [u8], require_end: Bool) -> List<Id> {
   claim if succeeds { commands.apply never failed }
+  claim if succeeds and require_end { closes_with_end(script) }
+  claim if fails Incomplete(_) { require_end and not closes_with_end(script) }
   claim every saved: Contents {
     if succeeds and starts_sound(old db, saved) and lists_truly(saved) {
       is_safe_change(tables(old db, saved), tables(db, saved))
@@ -59,6 +78,12 @@ pub fn apply(edit db: BTree, script: [u8], require_end: Bool) -> List<Id> {
       if starts_sound(old db, saved) and lists_truly(saved) {
         is_safe_change(tables(old db, saved), tables(db, saved))
       }
+    }
+
+    invariant if has_ended { require_end }
+    invariant if require_end {
+      closes_with_end(script)
+        == if has_ended { is_only_comments(rest) } else { closes_with_end(rest) }
     }
 
     number += 1

@@ -86,6 +86,9 @@ fn run_batch(store_path: Path, require_end: Bool) {
   claim before Console.print(_) { store.change returned _ }
   claim if succeeds { store.change returned _ }
   claim store.change.calls.size <= 1
+  claim before batch.apply(_, given, is_end_required) {
+    last io.read_stdin returned input and given == input and is_end_required == require_end
+  }
 
   script = io.read_stdin()  // This comes first, so that a slow pipe doesn't hold up other writers.
   created = store.change(store_path, (edit db) => batch.apply(edit db, script, require_end))
