@@ -273,6 +273,12 @@ fn recover(folder: io.Folder, head: Head) -> io.File? {
 }
 
 fn commit(folder: io.Folder, head: Head, take tree: BTree) -> Head {
+  claim never uses io.File.write_at except [commit_in_place, commit_next_generation]
+  claim before commit_in_place(_, given, file, _) {
+    given == head and is_data_file(file, folder, head.generation)
+  }
+
+  claim before commit_next_generation(_, given, _) { given == head }
   claim before save_head(_, saved) { saved == head or nodes.Writer.finish returned _ }
   claim if succeeds { last save_head(_, saved) returned _ and saved == result }
   claim if succeeds {
@@ -329,6 +335,7 @@ fn Head.is_mostly_garbage(self) -> Bool {
 // The head has to be durable, or a power cut could bring back one that names a removed file.
 fn reclaim_space(folder: io.Folder, head: Head, should_compact: Bool) {
   claim never uses files except [files.read, remove_data, commit_next_generation]
+  claim before commit_next_generation(_, given, _) { given == head }
 
   // A run that was interrupted after it committed a new data file leaves the old one behind.
   remove_data(folder, head.generation - 1)
