@@ -36,6 +36,8 @@
   blank one or a comment. Without the option, `end` is an unknown command.
 - A script that stops before its `end` line is refused as incomplete, whatever is in a line that it
   stops partway through. A batch's first fault is the one reported, and a missing `end` comes last.
+- A change that was killed before it was confirmed may be seen, and then be taken back whole by a
+  power cut. The next change or compaction that's confirmed makes it durable.
 - If a change is committed but space can't be reclaimed after it, that's a warning, and the exit
   code is 0. The next change tries again.
 - A command reports the damage that it meets, and only `check` reads the whole store. A listing

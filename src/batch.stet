@@ -53,8 +53,7 @@ spec fn is_only_comments(lines: [u8]) -> Bool {
   words_of(line) is some([]) and is_only_comments(rest)
 }
 
-// Whether there's a line with just the word end, and its newline, and no words after the first
-// such.
+// Whether a whole line has just the word end, and only comments follow the first one that does.
 spec fn closes_with_end(script: [u8]) -> Bool {
   (line, some(rest)) = script.cut('\n') else return false
   if words_of(line) is some(["end"]) { is_only_comments(rest) } else { closes_with_end(rest) }

@@ -313,30 +313,45 @@ fn run_with(fault: Fault, work: fn() fails Problem | Damaged | io.Error) -> Bool
   is_confirmed
 }
 
-test "whatever is done to one hard-linked copy, each has just its own changes" (steps: [Step]) {
+fn check_copies(steps: [Step]) {
   create_filled()
   for name in ["copy0", "copy1"] { link_copy("store", "./{name}") }
   io.remove_tree("store")
 
-  var values: List<Text> = ["old", "old"]
+  // Each copy's values, from the last that's sure to be durable to the one that it has now.
+  var histories: List<List<Text>> = [["old"], ["old"]]
   for number, step in steps {
-    chosen = Int(step.choice) % values.size
+    chosen = Int(step.choice) % histories.size
     store: Path = "copy{chosen}"
-    match step.action {
-      :link_copy => {
-        link_copy(store, "copy{values.size}")
-        values.push(copy values[chosen])
-      }
-      :change => {
-        value = "step {number}"
-        is_confirmed = run_with(step.fault, () => set_both(value, store))
-        if is_confirmed or both(store) == value { values[chosen] = value }
-      }
-      :compact => _ = run_with(step.fault, () => compact(store))
+    if step.action is :link_copy {
+      link_copy(store, "copy{histories.size}")
+      histories.push([both(store)])
+    } else {
+      value = if step.action is :change { "step {number}" } else { both(store) }
+      is_confirmed = run_with(step.fault, () => {
+        if step.action is :change { set_both(value, store) } else { compact(store) }
+      })
+
+      if is_confirmed { histories[chosen].clear() }
+      if is_confirmed or both(store) == value { histories[chosen].push(value) }
     }
 
-    for index, value in values { expect both("copy{index}") == value }
+    has_lost_power = step.action is not :link_copy and step.fault is :power_cut(_, _)
+    for index, edit history in histories {
+      found = both("copy{index}")
+      if has_lost_power and history.has(found) { history = [copy found] }
+      expect history.last() == found
+    }
   }
+}
+
+test "whatever is done to one hard-linked copy, each has just its own changes" (steps: [Step]) {
+  check_copies(steps)
+}
+
+test "a power cut may take back a copy's killed change, but not the confirmed one before it" {
+  faults: List<Fault> = [:no_fault, :kill(each(0..12)), :power_cut(0, 0)]
+  check_copies(faults.map(fault => Step { choice: 0, action: :change, fault }))
 }
 
 test "only the first change to a shared store copies it, and a refused one doesn't" {
