@@ -1,22 +1,26 @@
 # Notes
 
 ## Open questions about the spec
-- With `--require-end`, may a comment or spaces after `end` lack the last newline? Today that line
-  is refused by its number, like any last line with no newline, though the work before it is whole.
+- May `checkpoint` and `restore` set off a compaction? Today they do, like any other change, so that
+  room is reclaimed as soon as it can be. That one run then takes longer than a usual move.
 
 ## Rules that must always hold
 1. No folder is ever inside itself: every entry can be reached from the root.
 2. No two entries in a folder have the same name.
 3. A change that's refused changes nothing.
 4. After a move, everything beneath the folder is at its new path, and nothing is at the old one.
-5. An entry keeps its id for life, and no other entry ever gets that id.
+5. An entry keeps its id for life, and no other entry ever gets that id, whatever is restored.
 6. Whenever the process is killed, even during recovery, the store reopens wholly before or wholly
    after the interrupted change, and every confirmed change is still there.
 7. Damaged data is reported, and is never passed off as the tree.
-8. Nothing that's done to one copy of a store changes or damages the tree in another, even if they
-   share files by hard links. A copy has to be made under the store's lock.
+8. Nothing that's done to one copy of a store changes or damages the tree or the checkpoints in
+   another, even if they share files by hard links. A copy has to be made under the store's lock.
 9. With `--require-end`, a script that's cut off at any byte before the newline of its `end` line
    changes nothing.
+10. Until it's forgotten, a checkpoint shows exactly the tree that it was made from, whatever is
+    changed, restored, compacted or killed.
+11. After `restore NAME`, every entry is where that checkpoint has it, with the same id, and there
+    are no others.
 
 ## Other rules
 - A file has no contents. It's just an entry that can't have children.
@@ -33,7 +37,8 @@
   skipped. A line that can't be parsed refuses the batch, and so does a last line with no newline.
 - With `--require-end`, a script has to close with a line whose only word is `end`, which is read
   like any other line. `end` with more words is a bad line, and so is any line after `end` but a
-  blank one or a comment. Without the option, `end` is an unknown command.
+  blank one or a comment. Even a comment there needs its newline. Without the option, `end` is an
+  unknown command.
 - A script that stops before its `end` line is refused as incomplete, whatever is in a line that it
   stops partway through. A batch's first fault is the one reported, and a missing `end` comes last.
 - A change that was killed before it was confirmed may be seen, and then be taken back whole by a
@@ -50,3 +55,9 @@
   nothing. So, like `compact`, it fails with exit code 3 if any node is damaged. A change that's
   refused copies nothing.
 - The store's files keep their mode and group, and their owner if the command is run as root.
+- A checkpoint's name follows the rules for an entry's, so a bad one is a bad command line. A name
+  that's forgotten and used again is listed as the newest.
+- `checkpoint` and `restore` take about as long as a move, and checkpoints don't slow other changes.
+  A checkpoint needs room only for what was changed, even after a compaction.
+- A damaged checkpoint is damage to the store: `check` and `compact` exit with 3. `restore` doesn't
+  verify the tree that it brings back.
