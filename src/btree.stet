@@ -39,10 +39,17 @@ pub spec fn acts_as_map(saved: Contents) -> Bool {
 
 // A tree that has never been written has no root.
 pub fn BTree.new(take file: io.File, root: Extent?) -> BTree {
-  BTree {
-    root: if root is some(extent) { :saved(extent) } else { :changed(Node {}) },
-    reader: nodes.Reader(file),
-  }
+  BTree { root: link_to(root), reader: nodes.Reader(file) }
+}
+
+// Opens another tree in the same file, in place of this one and any changes to it.
+pub fn BTree.switch_to(edit self, root: Extent?) {
+  @root = link_to(root)
+  @writes = proof_only([])
+}
+
+fn link_to(root: Extent?) -> Link {
+  if root is some(extent) { :saved(extent) } else { :changed(Node {}) }
 }
 
 // Writes the nodes that have changed, and returns the new root.
@@ -53,6 +60,11 @@ pub fn BTree.write_changes(take self, edit writer: nodes.Writer) -> Extent {
 // Writes the whole tree, with its changes, to another file, and returns its root there.
 pub fn BTree.write_all(take self, edit writer: nodes.Writer) -> Extent {
   writer.write_all(@reader, take @root)
+}
+
+// Copies another tree in this one's file to the writer's, and returns its root there.
+pub fn BTree.copy_other(self, root: Extent, edit writer: nodes.Writer) -> Extent {
+  writer.write_all(@reader, :saved(root))
 }
 
 // The child of a branch whose range has `key`. The first child of all has the empty key as its

@@ -134,3 +134,31 @@ test "removing every key leaves one empty leaf" {
   for number in 0..100 { tree.remove(key_for(number)) }
   expect tree.root == :changed(Node {})
 }
+
+fn root_of(tree: BTree) -> Extent {
+  :saved(root) = tree.root else panic("the tree has been saved")
+  root
+}
+
+test "trees that share nodes still share them when they're copied to another file" {
+  var tree = empty_tree(), model = Model()
+  for number in 0..100 {
+    tree.put(key_for(number), [])
+    model[key_for(number)] = []
+  }
+
+  tree = reopened(tree)
+  original = root_of(tree)
+  tree.remove(key_for(7))
+
+  var writer = nodes.Writer(io.open_to_write("copy"), 0)
+  older = tree.copy_other(original, edit writer)
+  newer = tree.write_all(edit writer)
+  expect writer.finish() < older.subtree_size * 5 / 4
+
+  var copied = BTree(io.open("copy"), older)
+  expect_agreement(edit copied, model)
+  copied.switch_to(newer)
+  model.swap_remove(key_for(7))
+  expect_agreement(edit copied, model)
+}

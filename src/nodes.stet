@@ -89,7 +89,12 @@ fn damaged(extent: Extent, problem: Str) -> Damaged {
 }
 
 // Writes nodes one after another. `buffer` holds what's still to be written at `buffer_at`.
-pub type Writer { file: io.File, buffer_at: Size, buffer: List<u8> = [] }
+pub type Writer {
+  file: io.File,
+  buffer_at: Size,
+  buffer: List<u8> = [],
+  copies: Map<Extent, Extent> = Map(),  // Where it put each node that it copied from another file.
+}
   // It keeps to its file, and never goes back to before where it started.
   claim every method {
     @file.name == old @file.name and @buffer_at >= old @buffer_at
@@ -112,7 +117,8 @@ pub fn Writer.write_changes(edit self, take link: Link) -> Extent {
   }
 }
 
-// Writes every node at or beneath `link`. Those that haven't changed are copied from another file.
+// Writes every node at or beneath `link`. Those that haven't changed are copied from another file,
+// which has to be the same one each time. Trees that share a node there share its copy too.
 pub fn Writer.write_all(edit self, source: Reader, take link: Link) -> Extent {
   match take link {
     :saved(extent) => @copy_subtree(source, extent)
@@ -125,9 +131,13 @@ pub fn Writer.write_all(edit self, source: Reader, take link: Link) -> Extent {
 }
 
 fn Writer.copy_subtree(edit self, source: Reader, extent: Extent) -> Extent {
+  if @copies.get(extent) is some(earlier) { return earlier }
+
   var node = source.read_saved(extent)
   for edit child in node.children { child = @copy_subtree(source, child) }
-  @write(node)
+  copied = @write(node)
+  @copies[extent] = copied
+  copied
 }
 
 fn Writer.write(edit self, node: SavedNode) -> Extent {
