@@ -52,6 +52,19 @@ fn link_to(root: Extent?) -> Link {
   if root is some(extent) { :saved(extent) } else { :changed(Node {}) }
 }
 
+// Whether there's nothing to write or to keep, since it was never written or has lost its last key.
+pub fn BTree.is_blank(self) -> Bool { @root is :changed(node) and node.cells.count() == 0 }
+
+// The root by which this tree can be opened again.
+pub fn BTree.saved_root(self) -> Extent? {
+  if @root is :saved(extent) { return extent }
+  if not @is_blank() {
+    panic("a tree has no saved root until its changes are written")
+  }
+
+  none
+}
+
 // Writes the nodes that have changed, and returns the new root.
 pub fn BTree.write_changes(take self, edit writer: nodes.Writer) -> Extent {
   writer.write_changes(take @root)

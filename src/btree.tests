@@ -135,11 +135,6 @@ test "removing every key leaves one empty leaf" {
   expect tree.root == :changed(Node {})
 }
 
-fn root_of(tree: BTree) -> Extent {
-  :saved(root) = tree.root else panic("the tree has been saved")
-  root
-}
-
 test "trees that share nodes still share them when they're copied to another file" {
   var tree = empty_tree(), model = Model()
   for number in 0..100 {
@@ -148,7 +143,7 @@ test "trees that share nodes still share them when they're copied to another fil
   }
 
   tree = reopened(tree)
-  original = root_of(tree)
+  original = tree.saved_root() else panic("the tree has been saved")
   tree.remove(key_for(7))
 
   var writer = nodes.Writer(io.open_to_write("copy"), 0)

@@ -8,6 +8,7 @@ import ./btree { BTree }
 import ./check
 import ./commands { Command }
 import ./entries { Address, Id, Kind, Name }
+import ./forest { Forest }
 import ./nodes { Damaged }
 import ./records
 import ./store
@@ -21,7 +22,7 @@ data Options { store: cli.File, command: Command }
 Options is cli.Cli { store as "STORE", command as "COMMAND" }
 
 // There's no way to change the tree or the files but through the functions that have the proofs.
-claim never uses BTree.put except [commands.apply]
+claim never uses BTree.put except [commands.apply, Forest.save]
 claim never uses BTree.remove except [commands.apply]
 claim never uses files except [files.read, store.create, store.change, store.compact]
 

@@ -1,8 +1,8 @@
-// A B-tree that's kept in a folder, and changed all or nothing.
+// A B-tree and its checkpoints, which are kept in a folder, and changed all or nothing.
 //
 // The folder has a data file, which only grows, and a small file named head, which says where the
-// tree's root is. A change adds its nodes to the data file, syncs them, and then replaces the head
-// by a rename. That rename is the commit: until then, nothing points to the new nodes.
+// roots are. A change adds its nodes to the data file, syncs them, and then replaces the head by a
+// rename. That rename is the commit: until then, nothing points to the new nodes.
 //
 // To reclaim space, the nodes still in use are copied to the next generation's data file, which is
 // committed in the same way.
@@ -19,6 +19,7 @@ import file_trees
 import io
 import system
 import ./btree { BTree }
+import ./forest { Forest }
 import ./nodes { Damaged, Extent }
 
 // Each change starts on a new block, so a write that's torn can't harm an earlier change's bytes.
@@ -31,6 +32,7 @@ data Head {
   generation: Size = 1,  // The number in the data file's name.
   root: Extent? = none,
   end: Size = 0,  // Whatever the data file has past this offset was never committed.
+  checkpoints: forest.Summary? = none,
 }
 
 Head is Bytes { is_saved = true }
@@ -175,8 +177,15 @@ fn open_data(folder: io.Folder, head: Head) -> io.File {
   file
 }
 
+fn open_forest(folder: io.Folder, head: Head) -> Forest {
+  Forest(open_data(folder, head), open_data(folder, head), head.root, head.checkpoints)
+}
+
 // Returns the tree as it was last committed. Later changes don't show in it, and don't wait for it.
-pub fn snapshot(path: Path) -> BTree {
+pub fn snapshot(path: Path) -> BTree { snapshot_forest(path).today }
+
+// The same, with the checkpoints that there were then.
+pub fn snapshot_forest(path: Path) -> Forest {
   claim io.Folder.open_to_read.calls.size <= 1
 
   folder = io.Folder.open_to_read(path) catch io.Error { reason: :missing, .. } {
@@ -185,18 +194,21 @@ pub fn snapshot(path: Path) -> BTree {
 
   loop {
     head = read_head(folder)
-    file = open_data(folder, head) catch Damaged(damage) {
+    return open_forest(folder, head) catch Damaged(damage) {
       // A compaction may have removed that file since the head was read.
       if read_head(folder).generation != head.generation { continue }
       fail damage
     }
-
-    return BTree(file, head.root)
   }
 }
 
 // Commits all that `apply` does to the tree, or nothing if `apply` fails.
 pub fn change<R: Owned, E>(path: Path, apply: fn(edit BTree) -> R fails E) -> R {
+  change_forest(path, (edit trees) => apply(edit trees.today))
+}
+
+// The same, for a change that needs the checkpoints.
+pub fn change_forest<R: Owned, E>(path: Path, apply: fn(edit Forest) -> R fails E) -> R {
   claim before read_head(_) { lock returned _ } except [apply]
   claim before recover(_, head) { is_current(head) } except [apply]
   claim before remove_data(_, generation) { may_remove(generation) } except [apply]
@@ -206,9 +218,9 @@ pub fn change<R: Owned, E>(path: Path, apply: fn(edit BTree) -> R fails E) -> R 
   folder = open_to_edit(path)
   _lock = lock(folder)
   head = read_head(folder)
-  var tree = BTree(open_data(folder, head), head.root)
-  outcome = apply(edit tree)
-  committed = commit(folder, head, tree)
+  var trees = open_forest(folder, head)
+  outcome = apply(edit trees)
+  committed = commit(folder, head, trees)
 
   // The change has been made by now, so it mustn't be reported as a failure.
   reclaim_space(folder, committed, committed.is_mostly_garbage()) catch e {
@@ -272,7 +284,7 @@ fn recover(folder: io.Folder, head: Head) -> io.File? {
   file
 }
 
-fn commit(folder: io.Folder, head: Head, take tree: BTree) -> Head {
+fn commit(folder: io.Folder, head: Head, take trees: Forest) -> Head {
   claim never uses io.File.write_at except [commit_in_place, commit_next_generation]
   claim before commit_in_place(_, given, file, _) {
     given == head and is_data_file(file, folder, head.generation)
@@ -286,15 +298,15 @@ fn commit(folder: io.Folder, head: Head, take tree: BTree) -> Head {
       or (last commit_next_generation(_, _, _) returned copied and result == copied)
   }
 
-  if recover(folder, head) is some(file) { return commit_in_place(folder, head, file, tree) }
+  if recover(folder, head) is some(file) { return commit_in_place(folder, head, file, trees) }
 
   // The data file is shared. One that's older still has to go first, or nothing would remove it.
   save_head(folder, head)  // The run that wrote it may not have synced it.
   remove_data(folder, head.generation - 1)
-  commit_next_generation(folder, head, tree)
+  commit_next_generation(folder, head, trees)
 }
 
-fn commit_in_place(folder: io.Folder, head: Head, take file: io.File, take tree: BTree) -> Head {
+fn commit_in_place(folder: io.Folder, head: Head, take file: io.File, take trees: Forest) -> Head {
   // The head never points to nodes that a power cut could lose.
   claim before io.Folder.save(_, _, _, _, _) { nodes.Writer.finish returned _ }
   claim before io.File.write_at(_, _, _) { nodes.Writer.finish never returned _ }
@@ -318,11 +330,12 @@ fn commit_in_place(folder: io.Folder, head: Head, take file: io.File, take tree:
   claim before io.File.write_at(_, at, _) { at >= head.end }
 
   var writer = nodes.Writer(file, head.end.round_up(block_size))
-  root = tree.write_changes(edit writer)
+  forest.Written { root, checkpoints } = trees.write_changes(edit writer)
   end = writer.finish()
 
   // The head is saved even if nothing changed, since the run that wrote it may not have synced it.
-  committed = if root == head.root { head } else { Head { ..head, root, end } }
+  is_same = root == head.root and checkpoints == head.checkpoints
+  committed = if is_same { head } else { Head { ..head, root, end, checkpoints } }
   save_head(folder, committed)
   committed
 }
@@ -341,11 +354,11 @@ fn reclaim_space(folder: io.Folder, head: Head, should_compact: Bool) {
   remove_data(folder, head.generation - 1)
   if not should_compact { return }
 
-  _ = commit_next_generation(folder, head, BTree(open_data(folder, head), head.root))
+  _ = commit_next_generation(folder, head, open_forest(folder, head))
   remove_data(folder, head.generation)
 }
 
-fn commit_next_generation(folder: io.Folder, head: Head, take tree: BTree) -> Head {
+fn commit_next_generation(folder: io.Folder, head: Head, take trees: Forest) -> Head {
   claim before io.Folder.save(_, _, _, _, _) { nodes.Writer.finish returned _ }
   claim before save_head(_, saved) {
     last write_next_generation returned copied and saved == copied
@@ -361,7 +374,7 @@ fn commit_next_generation(folder: io.Folder, head: Head, take tree: BTree) -> He
 
   claim if succeeds { last BTree.write_all returned root and result.root == root }
 
-  committed = write_next_generation(folder, head, tree) catch e {
+  committed = write_next_generation(folder, head, trees) catch e {
     remove_data(folder, head.generation + 1)  // The disk may be full.
     fail e
   }
@@ -370,7 +383,7 @@ fn commit_next_generation(folder: io.Folder, head: Head, take tree: BTree) -> He
   committed
 }
 
-fn write_next_generation(folder: io.Folder, head: Head, take tree: BTree) -> Head {
+fn write_next_generation(folder: io.Folder, head: Head, take trees: Forest) -> Head {
   claim if succeeds {
     result.generation == head.generation + 1
       and last nodes.Writer.finish returned end
@@ -388,6 +401,6 @@ fn write_next_generation(folder: io.Folder, head: Head, take tree: BTree) -> Hea
   folder.sync()
 
   var writer = nodes.Writer(file, 0)
-  root = tree.write_all(edit writer)
-  Head { generation, root, end: writer.finish() }
+  forest.Written { root, checkpoints } = trees.write_all(edit writer)
+  Head { generation, root, end: writer.finish(), checkpoints }
 }

@@ -1,6 +1,8 @@
+import codec
 import file_details
 import random
 import system { FakeDisk }
+import ./entries { Name }
 
 with Fs, Disk, FileInfo, FileControl = FakeDisk.new()
 
@@ -409,4 +411,63 @@ test "a copy that's behind doesn't cut the other's changes off their shared file
 
   if each(true, false) { compact("copy") } else { set_both("old", "copy") }
   expect both() == "ahead" and both("copy") == "old"
+}
+
+fn keep(name: Name, store: Path = "store") {
+  change_forest(store, (edit trees) => trees.keep(name))
+}
+
+fn value_at(name: Name, store: Path = "store") -> Text? {
+  var trees = snapshot_forest(store)
+  trees.today.switch_to(trees.find(name).root)
+  value = trees.today.get("a")
+  expect trees.today.get("z") == value
+  (try value).utf8_lossy()
+}
+
+fn checkpoint_names(store: Path = "store") -> List<Name> {
+  var trees = snapshot_forest(store)
+  trees.checkpoints().map(checkpoint => checkpoint.name)
+}
+
+test "a checkpoint keeps its tree through changes and compactions, even one that was never written" {
+  create("store")
+  keep("empty")
+  names = List.filled_by(12, number => Name("{12 - number}{"-".repeat(900)}"))
+  for number, name in names {
+    set_both("{number}")
+    keep(name)
+    if number % 5 == 0 { compact("store") }
+  }
+
+  expect checkpoint_names() == ["empty"] + names and value_at("empty") is none
+  for number, name in names { expect value_at(name) == "{number}" }
+  expect keep("empty") fails forest.Refusal.name_taken("empty")
+  expect value_at("full") fails forest.Refusal.missing("full")
+}
+
+test "a hard-linked copy starts with the same checkpoints, and then keeps its own" {
+  create_filled()
+  keep("both")
+  link_copy("store", "copy")
+  set_both("new")
+  keep("mine")
+  keep("mine", "copy")
+  keep("more", "copy")
+
+  expect checkpoint_names() == ["both", "mine"]
+  expect checkpoint_names("copy") == ["both", "mine", "more"]
+  expect value_at("both") == "old" and value_at("mine") == "new"
+  expect value_at("both", "copy") == "old" and value_at("mine", "copy") == "old"
+}
+
+test "a head that was saved before there were checkpoints still reads" {
+  saved = codec.from_hex(
+    "6724d70b833604241fb82e021b20d59d0384ad42b89787abfcfa1b8cbc9d031b02199d031b199adca0199418"
+  ) else panic("it's hex")
+  expect decode_head(saved) is some(head)
+    and head.generation == 2
+    and head.end == 60_675_360
+    and head.root is not none
+    and head.checkpoints is none
 }

@@ -1,0 +1,109 @@
+// Today's tree and the checkpoints' trees, which share their nodes in one data file.
+//
+// No node is ever overwritten, so a checkpoint is just the root that the tree had when it was made.
+// Those are kept by name in the catalog, a B-tree of its own, which other changes needn't read.
+import bytes { Bytes }
+import io
+import ./btree { BTree }
+import ./entries { Name }
+import ./nodes { Damaged, Extent }
+
+pub type Refusal = missing(Name) | name_taken(Name)
+
+pub fn Refusal.message(self) -> Text {
+  match self {
+    :missing(name) => "there's no checkpoint named {name}"
+    :name_taken(name) => "there's already a checkpoint named {name}"
+  }
+}
+
+pub data Checkpoint { name: Name, number: Size, root: Extent? }  // A later one has a higher number.
+
+data SavedCheckpoint { number: Size, root: Extent? }
+SavedCheckpoint is Bytes { is_saved = true }
+
+// What a store's head says about its checkpoints, if it has any.
+pub data Summary { catalog: Extent, next_number: Size }
+
+pub type Forest { pub today: BTree, catalog: BTree, next_number: Size }
+
+// Both files are the data file.
+pub fn Forest.new(
+  take tree_file: io.File,
+  take catalog_file: io.File,
+  root: Extent?,
+  summary: Summary?,
+) -> Forest {
+  Forest {
+    today: BTree(tree_file, root),
+    catalog: BTree(catalog_file, summary?.catalog),
+    next_number: summary?.next_number else 0,
+  }
+}
+
+fn decode(name: Name, value: [u8]) -> Checkpoint {
+  saved = bytes.try_decode<SavedCheckpoint>(value)
+    else fail Damaged { reason: "checkpoint {name} can't be decoded" }
+  Checkpoint { name, number: saved.number, root: saved.root }
+}
+
+fn Forest.save(edit self, checkpoint: Checkpoint) {
+  claim @today.writes == old @today.writes
+
+  Checkpoint { name, number, root } = checkpoint
+  @catalog.put(name, bytes.encode(SavedCheckpoint { number, root }))
+}
+
+pub fn Forest.find(edit self, name: Name) -> Checkpoint {
+  value = @catalog.get(name) else fail Refusal.missing(name)
+  decode(name, value)
+}
+
+// Returns the checkpoints, oldest first.
+pub fn Forest.checkpoints(edit self) -> List<Checkpoint> {
+  var found = List<Checkpoint>()
+  @catalog.scan("", (key, value) => {
+    name = name_in(key) else fail Damaged { reason: "a checkpoint's name can't be decoded" }
+    found.push(decode(name, value))
+    true
+  })
+
+  found.sort_by_int(checkpoint => checkpoint.number)
+  found
+}
+
+fn name_in(key: [u8]) -> Name? { Name.of(try key.utf8()) }
+
+// Makes a checkpoint of today's tree, which mustn't have changes that are still to be written.
+pub fn Forest.keep(edit self, name: Name) {
+  if @catalog.get(name) is not none { fail Refusal.name_taken(name) }
+
+  @save(Checkpoint { name, number: @next_number, root: @today.saved_root() })
+  @next_number += 1
+}
+
+// Where today's tree and the checkpoints were written.
+pub data Written { root: Extent, checkpoints: Summary? }
+
+// Writes the nodes that have changed.
+pub fn Forest.write_changes(take self, edit writer: nodes.Writer) -> Written {
+  Forest { today, catalog, next_number } = take self
+  catalog_root = if catalog.is_blank() { none } else { catalog.write_changes(edit writer) }
+  root = today.write_changes(edit writer)
+  Written { root, checkpoints: catalog_root.map(at => Summary { catalog: at, next_number }) }
+}
+
+// Writes every tree, with its changes, to another file.
+pub fn Forest.write_all(take self, edit writer: nodes.Writer) -> Written {
+  kept = @checkpoints()
+  @catalog.switch_to(none)
+  for checkpoint in kept {
+    root = checkpoint.root.map(extent => @today.copy_other(extent, edit writer))
+    @save(Checkpoint { ..checkpoint, root })
+  }
+
+  Forest { today, catalog, next_number } = take self
+  catalog_root = if catalog.is_blank() { none } else { catalog.write_changes(edit writer) }
+  root = today.write_all(edit writer)
+  Written { root, checkpoints: catalog_root.map(at => Summary { catalog: at, next_number }) }
+}
