@@ -7,6 +7,7 @@ import io
 import ./btree { BTree }
 import ./entries { Name }
 import ./nodes { Damaged, Extent }
+import ./usage { Usage }
 
 pub type Refusal = missing(Name) | name_taken(Name)
 
@@ -23,9 +24,14 @@ data SavedCheckpoint { number: Size, root: Extent? }
 SavedCheckpoint is Bytes { is_saved = true }
 
 // What a store's head says about its checkpoints, if it has any.
-pub data Summary { catalog: Extent, next_number: Size }
+pub data Summary { catalog: Extent, next_number: Size, usage: Usage }
 
-pub type Forest { pub today: BTree, catalog: BTree, next_number: Size }
+// The bytes that the catalog and all the trees need, or fewer, if today's tree has this size.
+pub fn Summary.live_size(self, tree_size: Size) -> Int {
+  @catalog.subtree_size + @usage.total(tree_size)
+}
+
+pub type Forest { pub today: BTree, catalog: BTree, next_number: Size, usage: Usage }
 
 // Both files are the data file.
 pub fn Forest.new(
@@ -38,6 +44,7 @@ pub fn Forest.new(
     today: BTree(tree_file, root),
     catalog: BTree(catalog_file, summary?.catalog),
     next_number: summary?.next_number else 0,
+    usage: summary?.usage else Usage {},
   }
 }
 
@@ -78,32 +85,49 @@ fn name_in(key: [u8]) -> Name? { Name.of(try key.utf8()) }
 pub fn Forest.keep(edit self, name: Name) {
   if @catalog.get(name) is not none { fail Refusal.name_taken(name) }
 
-  @save(Checkpoint { name, number: @next_number, root: @today.saved_root() })
+  root = @today.saved_root()
+  @save(Checkpoint { name, number: @next_number, root })
   @next_number += 1
+  @usage = @usage.after_checkpoint(size_of(root))
 }
+
+fn size_of(root: Extent?) -> Size { root?.subtree_size else 0 }
 
 // Where today's tree and the checkpoints were written.
 pub data Written { root: Extent, checkpoints: Summary? }
 
 // Writes the nodes that have changed.
 pub fn Forest.write_changes(take self, edit writer: nodes.Writer) -> Written {
-  Forest { today, catalog, next_number } = take self
-  catalog_root = if catalog.is_blank() { none } else { catalog.write_changes(edit writer) }
+  Forest { today, catalog, next_number, usage } = take self
+  catalog_root = write_catalog(catalog, edit writer)
+
+  start = writer.position()
   root = today.write_changes(edit writer)
-  Written { root, checkpoints: catalog_root.map(at => Summary { catalog: at, next_number }) }
+  updated = usage.after_change(root.subtree_size, writer.position() - start)
+  Written { root, checkpoints: summarize(catalog_root, next_number, updated) }
 }
 
 // Writes every tree, with its changes, to another file.
 pub fn Forest.write_all(take self, edit writer: nodes.Writer) -> Written {
   kept = @checkpoints()
   @catalog.switch_to(none)
+  start = writer.position()
   for checkpoint in kept {
     root = checkpoint.root.map(extent => @today.copy_other(extent, edit writer))
     @save(Checkpoint { ..checkpoint, root })
   }
 
-  Forest { today, catalog, next_number } = take self
-  catalog_root = if catalog.is_blank() { none } else { catalog.write_changes(edit writer) }
+  held = writer.position() - start
+  Forest { today, catalog, next_number, .. } = take self
   root = today.write_all(edit writer)
-  Written { root, checkpoints: catalog_root.map(at => Summary { catalog: at, next_number }) }
+  usage = Usage.exact(held, root.subtree_size, writer.position() - start - held)
+  Written { root, checkpoints: summarize(write_catalog(catalog, edit writer), next_number, usage) }
+}
+
+fn write_catalog(take catalog: BTree, edit writer: nodes.Writer) -> Extent? {
+  if catalog.is_blank() { none } else { catalog.write_changes(edit writer) }
+}
+
+fn summarize(catalog: Extent?, next_number: Size, usage: Usage) -> Summary? {
+  Summary { catalog: try catalog, next_number, usage }
 }

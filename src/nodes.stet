@@ -105,6 +105,9 @@ pub type Writer {
 
 pub fn Writer.new(take file: io.File, at: Size) -> Writer { Writer { file, buffer_at: at } }
 
+// The offset at which the next node will go.
+pub fn Writer.position(self) -> Size { @buffer_at + @buffer.size }
+
 // Writes the nodes at or beneath `link` that have changed.
 pub fn Writer.write_changes(edit self, take link: Link) -> Extent {
   match take link {

@@ -340,10 +340,13 @@ fn commit_in_place(folder: io.Folder, head: Head, take file: io.File, take trees
   committed
 }
 
-// A compaction then copies no more bytes than it frees.
-fn Head.is_mostly_garbage(self) -> Bool {
-  @root is some(root) and @end - root.subtree_size > max(root.subtree_size, min_garbage)
+fn Head.live_size(self) -> Int {
+  tree_size = @root?.subtree_size else 0
+  if @checkpoints is some(summary) { summary.live_size(tree_size) } else { tree_size }
 }
+
+// A compaction then copies no more bytes than it frees, unless usage.stet has counted too few.
+fn Head.is_mostly_garbage(self) -> Bool { @end - @live_size() > max(@live_size(), min_garbage) }
 
 // The head has to be durable, or a power cut could bring back one that names a removed file.
 fn reclaim_space(folder: io.Folder, head: Head, should_compact: Bool) {

@@ -471,3 +471,42 @@ test "a head that was saved before there were checkpoints still reads" {
     and head.root is not none
     and head.checkpoints is none
 }
+
+fn current_head() -> Head { read_head(open_to_edit("store")) }
+
+// Fills in a run of large values, or removes them if there's no mark.
+fn set_range(first: Int, count: Int, mark: Str?) {
+  change(
+    "store",
+    (edit tree) => for number in first..first + count {
+      key = "m{number.zero_pad(3)}"
+      if mark is some(text) { tree.put(key, text.repeat(1500)) } else { tree.remove(key) }
+    },
+  )
+}
+
+test "checkpoints that are one change apart take little room, even after a compaction" {
+  create_filled()
+  set_range(0, 900, "-")
+  compact("store")
+  alone = current_head().end
+  for number in 0..10 {
+    keep("{number}")
+    set_both("{number}")
+  }
+
+  compact("store")
+  expect current_head().end < alone * 11 / 10 and current_head().live_size() == current_head().end
+}
+
+test "room that a checkpoint holds isn't taken for garbage, and the rest is still reclaimed" {
+  create_filled()
+  set_range(0, 300, "-")
+  keep("full")
+  set_range(0, 300, none)
+  for round in 0..10 { set_both("{round}") }
+  expect current_head().generation == 1
+
+  for round in 0..100 { set_both("{round}") }
+  expect current_head().generation == 2 and value_at("full") == "old"
+}
