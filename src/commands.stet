@@ -7,21 +7,29 @@ import ./tree
 import ./tree_laws { is_given, is_safe_change, starts_sound }
 
 pub type Command =
-  | init  // make an empty store
-  | mkdir(path: Address)  // add a folder, and print its id
-  | create(path: Address)  // add a file, and print its id
-  | find(entry: Address)  // print an entry's id, kind and path
+  | init                            // make an empty store
+  | mkdir(path: Address)            // add a folder, and print its id
+  | create(path: Address)           // add a file, and print its id
+  | find(entry: Address, Viewing)   // print an entry's id, kind and path
   | list(folder: Address, Listing)  // print the entries in a folder, as find does
-  | search(folder: Address, name: Name)  // print every entry beneath a folder that has this name
+  // print every entry beneath a folder that has this name
+  | search(folder: Address, name: Name, Viewing)
   | rename(entry: Address, name: Name)  // give an entry another name in its folder
   | move(entry: Address, folder: Address, Moving)  // move an entry and all beneath it into a folder
   | delete(entry: Address, Deleting)  // delete a file or an empty folder
   | batch(Batching)  // make the changes on standard input, one to a line, all or nothing
+  | checkpoint(name: Name)  // keep today's tree under this name
+  | checkpoints  // print the checkpoints' names, oldest first
   | check  // read the whole store, and report any damage
   | compact  // reclaim unused space now, without waiting for that to happen by itself
 
+pub data Viewing {
+  at: Name?,  // look in this checkpoint, and not in today's tree
+}
+
 pub data Listing {
   recursive: Bool,  // print everything beneath the folder
+  at: Name?,        // look in this checkpoint, and not in today's tree
 }
 
 pub data Moving {
@@ -37,7 +45,8 @@ pub data Batching {
 }
 
 pub Command is cli.Cli
-Listing is cli.Cli { recursive as "-r --recursive" }
+Viewing is cli.Cli { at as "--at NAME" }
+Listing is cli.Cli { recursive as "-r --recursive", at as "--at NAME" }
 Moving is cli.Cli { name as "--as NAME" }
 Deleting is cli.Cli { recursive as "-r --recursive" }
 Batching is cli.Cli { require_end as "--require-end" }
@@ -66,6 +75,7 @@ pub fn apply(edit db: BTree, command: Command) -> Id? {
   none
 }
 
+// Whether it's one of the changes that `apply` makes, which are all that a batch takes.
 pub fn Command.is_change(self) -> Bool {
   self is :mkdir(_) | :create(_) | :rename(_, _) | :move(_, _, _) | :delete(_, _)
 }

@@ -24,7 +24,7 @@ Options is cli.Cli { store as "STORE", command as "COMMAND" }
 // There's no way to change the tree or the files but through the functions that have the proofs.
 claim never uses BTree.put except [commands.apply, Forest.save]
 claim never uses BTree.remove except [commands.apply]
-claim never uses files except [files.read, store.create, store.change, store.compact]
+claim never uses files except [files.read, store.create, store.change_forest, store.compact]
 
 // Only `remove_data` removes a file, only `recover` cuts one, and only `save_head` replaces one.
 claim never uses files except [
@@ -96,16 +96,32 @@ fn run_batch(store_path: Path, require_end: Bool) {
   for id in created { Console.print("@{id}") }
 }
 
+fn make_checkpoint(store_path: Path, name: Name) {
+  store.change_forest(store_path, (edit trees) => trees.keep(name))
+}
+
+fn list_checkpoints(store_path: Path) {
+  var trees = store.snapshot_forest(store_path)
+  for checkpoint in trees.checkpoints() { Console.print(checkpoint.name) }
+}
+
+// Opens a checkpoint's tree to be read, or today's if there's no name.
+fn open_tree(store_path: Path, at: Name?) -> BTree {
+  var trees = store.snapshot_forest(store_path)
+  if at is some(name) { trees.today.switch_to(trees.find(name).root) }
+  trees.today
+}
+
 fn print_entry(id: Id, kind: Kind, path: Str) { Console.print("@{id}\t{kind.name}\t{path}") }
 
-fn find(store_path: Path, address: Address) {
-  var db = store.snapshot(store_path)
+fn find(store_path: Path, address: Address, at: Name?) {
+  var db = open_tree(store_path, at)
   target = tree.resolve(edit db, address)
   print_entry(target.id, target.kind, tree.path_of(edit db, target.id))
 }
 
-fn list_children(store_path: Path, address: Address) {
-  var db = store.snapshot(store_path)
+fn list_children(store_path: Path, address: Address, at: Name?) {
+  var db = open_tree(store_path, at)
   folder = tree.resolve_folder(edit db, address)
   prefix = tree.path_of(edit db, folder).trim_suffix("/")
   for entry in records.children(edit db, folder) {
@@ -113,8 +129,8 @@ fn list_children(store_path: Path, address: Address) {
   }
 }
 
-fn list_subtree(store_path: Path, address: Address, only_name: Name?) {
-  var db = store.snapshot(store_path)
+fn list_subtree(store_path: Path, address: Address, only_name: Name?, at: Name?) {
+  var db = open_tree(store_path, at)
   folder = tree.resolve_folder(edit db, address)
   prefix = tree.path_of(edit db, folder).trim_suffix("/")
   var walk = Walk(edit db, folder)
@@ -134,14 +150,17 @@ fn check_store(store_path: Path) {
 fn run(store_path: Path, command: Command) {
   match command {
     :init => store.create(store_path)
-    :find(entry) => find(store_path, entry)
-    :list(folder, listing) if listing.recursive => list_subtree(store_path, folder, none)
-    :list(folder, _) => list_children(store_path, folder)
-    :search(folder, name) => list_subtree(store_path, folder, name)
+    :find(entry, viewing) => find(store_path, entry, viewing.at)
+    :list(folder, listing) if listing.recursive =>
+      list_subtree(store_path, folder, none, listing.at)
+    :list(folder, listing) => list_children(store_path, folder, listing.at)
+    :search(folder, name, viewing) => list_subtree(store_path, folder, name, viewing.at)
     :mkdir(_) | :create(_) | :rename(_, _) | :move(_, _, _) | :delete(_, _) => {
       make_change(store_path, command)
     }
     :batch(batching) => run_batch(store_path, batching.require_end)
+    :checkpoint(name) => make_checkpoint(store_path, name)
+    :checkpoints => list_checkpoints(store_path)
     :check => check_store(store_path)
     :compact => store.compact(store_path)
   }
@@ -156,6 +175,7 @@ fn main() -> u8 {
   run(options.store.path(), options.command) catch e {
     return match e {
       tree.Refusal(refusal) => report(exit_refused, refusal.message())
+      forest.Refusal(refusal) => report(exit_refused, refusal.message())
       batch.BadLine(line) => report(exit_refused, "line {line.number}: {line.reason}")
       batch.Incomplete(_) =>
         report(exit_refused, "the script is incomplete: it has no whole end line")

@@ -475,3 +475,69 @@ test "hard-linked copies can be read, changed and compacted at the same time" wi
     check_concurrent(first, second, reads: ["s list -r /", "b list -r /"])
   })
 }
+
+test "checkpoints are listed oldest first, and each needs a good name that's free" with scenarios {
+  with_sample(() => {
+    expect output_of("checkpoints") == ""
+    for name in ["z", "'é 1'", "-- -a"] { expect output_of("checkpoint {name}") == "" }
+    expect output_of("checkpoints") == "z\né 1\n-a\n"
+    expect output_of("find /c --at=-a") == "@4\tfolder\t/c\n"
+
+    expect_refusal("checkpoint z", "there's already a checkpoint named z")
+    for name in ["a/b", "..", "''"] { expect run_command("s checkpoint {name}").exit_code == 2 }
+  })
+}
+
+test "with --at, a command answers as it did when the checkpoint was made" with scenarios {
+  questions = ["find @3", "find /c/a", "find @5", "list /a", "list @3", "list -r /", "search / f"]
+  with_sample(() => {
+    answers = questions.map(question => run_command("s {question}"))
+    _ = output_of("checkpoint then") + output_of("batch", "move /a /c\ndelete @3\ncreate /f\n")
+    if each(true, false) { _ = output_of("compact") }
+
+    for index, question in questions {
+      expect run_command("s {question} --at then") == answers[index]
+      expect run_command("s {question}") != answers[index]
+    }
+  })
+}
+
+test "naming a checkpoint that isn't there is refused" with scenarios {
+  with_sample(() => {
+    if each(true, false) { _ = output_of("checkpoint other") }
+    for command in ["find / --at x", "list / --at x", "list -r / --at x", "search / f --at x"] {
+      expect_refusal(command, "there's no checkpoint named x")
+    }
+  })
+}
+
+test "a batch takes no command about checkpoints" with scenarios {
+  with_sample(() => {
+    _ = output_of("checkpoint x")
+    for line in ["checkpoint y", "checkpoints"] {
+      message = "line 1: a batch takes only mkdir, create, rename, move and delete"
+      expect_refusal("batch", message, "{line}\n")
+    }
+  })
+}
+
+test "whatever fails, a checkpoint is made whole or not at all" with scenarios {
+  with_sample(() => check_all_or_nothing("s checkpoint x", reads: [
+    "s checkpoints", "s list -r / --at x", "s list -r /",
+  ]))
+}
+
+test "whatever fails, a change or a compaction keeps a checkpoint" with scenarios {
+  command = each("s delete -r /a", "s compact")
+  with_sample(() => {
+    _ = output_of("checkpoint x") + output_of("rename /c d")
+    check_all_or_nothing(command, reads: ["s list -r / --at x", "s list -r /"])
+  })
+}
+
+test "a checkpoint can be made beside another, a change or a compaction" with scenarios {
+  other = each("s checkpoint x", "s checkpoint y", "s move /a /c", "s compact")
+  with_sample(() => {
+    check_concurrent("s checkpoint x", other, reads: ["s checkpoints", "s list -r / --at x"])
+  })
+}
