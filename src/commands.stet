@@ -20,6 +20,7 @@ pub type Command =
   | batch(Batching)  // make the changes on standard input, one to a line, all or nothing
   | checkpoint(name: Name)  // keep today's tree under this name
   | checkpoints  // print the checkpoints' names, oldest first
+  | restore(name: Name)  // make today's tree what this checkpoint has
   | check  // read the whole store, and report any damage
   | compact  // reclaim unused space now, without waiting for that to happen by itself
 

@@ -7,6 +7,7 @@ import io
 import ./btree { BTree }
 import ./entries { Name }
 import ./nodes { Damaged, Extent }
+import ./records
 import ./usage { Usage }
 
 pub type Refusal = missing(Name) | name_taken(Name)
@@ -89,6 +90,15 @@ pub fn Forest.keep(edit self, name: Name) {
   @save(Checkpoint { name, number: @next_number, root })
   @next_number += 1
   @usage = @usage.after_checkpoint(size_of(root))
+}
+
+// Makes today's tree the checkpoint's, except that the ids given out since then stay used up.
+pub fn Forest.restore(edit self, name: Name) {
+  root = @find(name).root
+  first_free = records.next_id(edit @today)
+  @today.switch_to(root)
+  records.retire_ids(edit @today, first_free)
+  @usage = @usage.after_restore(size_of(root))
 }
 
 fn size_of(root: Extent?) -> Size { root?.subtree_size else 0 }

@@ -22,7 +22,7 @@ data Options { store: cli.File, command: Command }
 Options is cli.Cli { store as "STORE", command as "COMMAND" }
 
 // There's no way to change the tree or the files but through the functions that have the proofs.
-claim never uses BTree.put except [commands.apply, Forest.save]
+claim never uses BTree.put except [commands.apply, Forest.save, records.retire_ids]
 claim never uses BTree.remove except [commands.apply]
 claim never uses files except [files.read, store.create, store.change_forest, store.compact]
 
@@ -96,10 +96,6 @@ fn run_batch(store_path: Path, require_end: Bool) {
   for id in created { Console.print("@{id}") }
 }
 
-fn make_checkpoint(store_path: Path, name: Name) {
-  store.change_forest(store_path, (edit trees) => trees.keep(name))
-}
-
 fn list_checkpoints(store_path: Path) {
   var trees = store.snapshot_forest(store_path)
   for checkpoint in trees.checkpoints() { Console.print(checkpoint.name) }
@@ -159,8 +155,9 @@ fn run(store_path: Path, command: Command) {
       make_change(store_path, command)
     }
     :batch(batching) => run_batch(store_path, batching.require_end)
-    :checkpoint(name) => make_checkpoint(store_path, name)
+    :checkpoint(name) => store.change_forest(store_path, (edit trees) => trees.keep(name))
     :checkpoints => list_checkpoints(store_path)
+    :restore(name) => store.change_forest(store_path, (edit trees) => trees.restore(name))
     :check => check_store(store_path)
     :compact => store.compact(store_path)
   }

@@ -505,7 +505,9 @@ test "with --at, a command answers as it did when the checkpoint was made" with 
 test "naming a checkpoint that isn't there is refused" with scenarios {
   with_sample(() => {
     if each(true, false) { _ = output_of("checkpoint other") }
-    for command in ["find / --at x", "list / --at x", "list -r / --at x", "search / f --at x"] {
+    for command in [
+      "find / --at x", "list / --at x", "list -r / --at x", "search / f --at x", "restore x",
+    ] {
       expect_refusal(command, "there's no checkpoint named x")
     }
   })
@@ -514,7 +516,7 @@ test "naming a checkpoint that isn't there is refused" with scenarios {
 test "a batch takes no command about checkpoints" with scenarios {
   with_sample(() => {
     _ = output_of("checkpoint x")
-    for line in ["checkpoint y", "checkpoints"] {
+    for line in ["checkpoint y", "checkpoints", "restore x"] {
       message = "line 1: a batch takes only mkdir, create, rename, move and delete"
       expect_refusal("batch", message, "{line}\n")
     }
@@ -539,5 +541,57 @@ test "a checkpoint can be made beside another, a change or a compaction" with sc
   other = each("s checkpoint x", "s checkpoint y", "s move /a /c", "s compact")
   with_sample(() => {
     check_concurrent("s checkpoint x", other, reads: ["s checkpoints", "s list -r / --at x"])
+  })
+}
+
+test "a restore goes back or forward, with the old ids, and gives none out again" with scenarios {
+  with_sample(() => {
+    before = output_of("list -r /") + output_of("checkpoint before")
+    expect output_of("batch", "delete -r /a\nmkdir /a\n") == "@5\n"
+    after = output_of("list -r /") + output_of("checkpoint after")
+    expect output_of("mkdir /lost") == "@6\n"
+
+    expect output_of("restore before") == "" and output_of("list -r /") == before
+    expect_refusal("find @5", "@5 doesn't exist")
+    expect output_of("create @2/g") == "@7\n"
+    expect output_of("restore after") == "" and output_of("list -r /") == after
+    expect output_of("mkdir /d") == "@8\n" and output_of("checkpoints") == "before\nafter\n"
+  })
+}
+
+test "a restore that has no node to write leaves a store that opens" with scenarios {
+  with_sample(() => {
+    before = output_of("list -r /") + output_of("checkpoint x")
+    _ = output_of("move /a /c")
+    for _ in 0..2 {
+      expect output_of("restore x") == "" and output_of("list -r /") == before
+    }
+
+    expect output_of("mkdir /d") == "@5\n"
+  })
+}
+
+test "a checkpoint of a new store can be restored" with scenarios {
+  scenarios.run(main, autostart: false, () => {
+    _ = output_of("init") + output_of("checkpoint new") + output_of("restore new")
+    expect output_of("mkdir /a") == "@1\n" and output_of("restore new") == ""
+    expect output_of("list /") == "" and output_of("mkdir /a") == "@2\n"
+  })
+}
+
+test "whatever fails, a restore is made whole or not at all" with scenarios {
+  change = each("move /a /c", "mkdir /d")
+  with_sample(() => {
+    _ = output_of("checkpoint x") + output_of(change) + output_of("checkpoint y")
+    check_all_or_nothing("s restore x", reads: ["s list -r /", "s list -r / --at y", "s check"])
+  })
+}
+
+test "a restore can run beside a reader, a change or a checkpoint" with scenarios {
+  other = each("s list -r /", "s mkdir /e", "s checkpoint y", "s compact")
+  (first, second) = each(("s restore x", other), (other, "s restore x"))
+  with_sample(() => {
+    _ = output_of("checkpoint x") + output_of("mkdir /d")
+    check_concurrent(first, second, reads: ["s list -r /", "s list -r / --at y"])
   })
 }

@@ -140,3 +140,8 @@ pub fn allocate_id(edit db: BTree) -> Id {
   db.put(next_id_key, bytes.encode<Id>(id + 1))
   id
 }
+
+// Makes sure that no id below `first_free` is given out from now on.
+pub fn retire_ids(edit db: BTree, first_free: Id) {
+  if next_id(edit db) < first_free { db.put(next_id_key, bytes.encode<Id>(first_free)) }
+}

@@ -319,23 +319,24 @@ fn commit_in_place(folder: io.Folder, head: Head, take file: io.File, take trees
   }
 
   // A new head names the same file, and ends where the nodes do, so recovery won't cut them off.
+  // If there were none to write, it ends where it did.
   claim if succeeds {
-    result == head
-      or (result.generation == head.generation
-        and last nodes.Writer.finish returned end
-        and result.end == end)
+    result.generation == head.generation
+      and last nodes.Writer.finish returned end
+      and result.end == if end == head.end.round_up(block_size) { head.end } else { end }
   }
 
   // What's been committed is never written over.
   claim before io.File.write_at(_, at, _) { at >= head.end }
 
-  var writer = nodes.Writer(file, head.end.round_up(block_size))
+  start = head.end.round_up(block_size)
+  var writer = nodes.Writer(file, start)
   forest.Written { root, checkpoints } = trees.write_changes(edit writer)
   end = writer.finish()
 
   // The head is saved even if nothing changed, since the run that wrote it may not have synced it.
-  is_same = root == head.root and checkpoints == head.checkpoints
-  committed = if is_same { head } else { Head { ..head, root, end, checkpoints } }
+  // A restore may change the root and write nothing, and then the file doesn't reach `start`.
+  committed = Head { ..head, root, checkpoints, end: if end == start { head.end } else { end } }
   save_head(folder, committed)
   committed
 }

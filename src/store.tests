@@ -510,3 +510,24 @@ test "room that a checkpoint holds isn't taken for garbage, and the rest is stil
   for round in 0..100 { set_both("{round}") }
   expect current_head().generation == 2 and value_at("full") == "old"
 }
+
+fn restore(name: Name, store: Path = "store") {
+  change_forest(store, (edit trees) => trees.restore(name))
+}
+
+test "going back and forth between checkpoints makes no garbage, but what's lost is reclaimed" {
+  create_filled()
+  keep("small")
+  set_range(0, 200, "-")
+  keep("large")
+  for _ in 0..5 {
+    restore("small")
+    restore("large")
+  }
+
+  expect current_head().generation == 1
+
+  set_range(200, 300, "-")
+  restore("large")
+  expect current_head().generation == 2 and current_head().end < 220 * 1500
+}

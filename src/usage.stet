@@ -24,3 +24,7 @@ pub fn Usage.after_change(self, tree_size: Size, written: Size) -> Usage {
 pub fn Usage.after_checkpoint(self, tree_size: Size) -> Usage {
   Usage { held: @total(tree_size), shared: tree_size }
 }
+
+pub fn Usage.after_restore(self, tree_size: Size) -> Usage {
+  Usage { held: @held, shared: tree_size }
+}
