@@ -80,6 +80,11 @@ pub fn BTree.copy_other(self, root: Extent, edit writer: nodes.Writer) -> Extent
   writer.write_all(@reader, :saved(root))
 }
 
+// The bytes that a tree in this one's file takes, apart from the nodes in `seen`, which it adds to.
+pub fn BTree.measure(self, root: Extent?, edit seen: Set<Extent>) -> Size {
+  if root is some(extent) { @reader.measure(extent, edit seen) } else { 0 }
+}
+
 // The child of a branch whose range has `key`. The first child of all has the empty key as its
 // lower bound, so there always is one.
 fn child_index(branch: Node, key: [u8]) -> Int {

@@ -21,6 +21,7 @@ pub type Command =
   | checkpoint(name: Name)  // keep today's tree under this name
   | checkpoints  // print the checkpoints' names, oldest first
   | restore(name: Name)  // make today's tree what this checkpoint has
+  | forget(name: Name)  // remove this checkpoint
   | check  // read the whole store, and report any damage
   | compact  // reclaim unused space now, without waiting for that to happen by itself
 

@@ -101,6 +101,17 @@ pub fn Forest.restore(edit self, name: Name) {
   @usage = @usage.after_restore(size_of(root))
 }
 
+// Removes a checkpoint. Only a walk over the other trees can tell how much room that frees.
+pub fn Forest.forget(edit self, name: Name) {
+  _ = @find(name)
+  @catalog.remove(name)
+
+  var seen = Set<Extent>(), held = 0
+  for checkpoint in @checkpoints() { held += @today.measure(checkpoint.root, edit seen) }
+  root = @today.saved_root()
+  @usage = Usage.exact(held, size_of(root), @today.measure(root, edit seen))
+}
+
 fn size_of(root: Extent?) -> Size { root?.subtree_size else 0 }
 
 // Where today's tree and the checkpoints were written.

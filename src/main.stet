@@ -23,7 +23,7 @@ Options is cli.Cli { store as "STORE", command as "COMMAND" }
 
 // There's no way to change the tree or the files but through the functions that have the proofs.
 claim never uses BTree.put except [commands.apply, Forest.save, records.retire_ids]
-claim never uses BTree.remove except [commands.apply]
+claim never uses BTree.remove except [commands.apply, Forest.forget]
 claim never uses files except [files.read, store.create, store.change_forest, store.compact]
 
 // Only `remove_data` removes a file, only `recover` cuts one, and only `save_head` replaces one.
@@ -158,6 +158,7 @@ fn run(store_path: Path, command: Command) {
     :checkpoint(name) => store.change_forest(store_path, (edit trees) => trees.keep(name))
     :checkpoints => list_checkpoints(store_path)
     :restore(name) => store.change_forest(store_path, (edit trees) => trees.restore(name))
+    :forget(name) => store.change_forest(store_path, (edit trees) => trees.forget(name))
     :check => check_store(store_path)
     :compact => store.compact(store_path)
   }

@@ -507,6 +507,7 @@ test "naming a checkpoint that isn't there is refused" with scenarios {
     if each(true, false) { _ = output_of("checkpoint other") }
     for command in [
       "find / --at x", "list / --at x", "list -r / --at x", "search / f --at x", "restore x",
+      "forget x",
     ] {
       expect_refusal(command, "there's no checkpoint named x")
     }
@@ -516,7 +517,7 @@ test "naming a checkpoint that isn't there is refused" with scenarios {
 test "a batch takes no command about checkpoints" with scenarios {
   with_sample(() => {
     _ = output_of("checkpoint x")
-    for line in ["checkpoint y", "checkpoints", "restore x"] {
+    for line in ["checkpoint y", "checkpoints", "restore x", "forget x"] {
       message = "line 1: a batch takes only mkdir, create, rename, move and delete"
       expect_refusal("batch", message, "{line}\n")
     }
@@ -593,5 +594,36 @@ test "a restore can run beside a reader, a change or a checkpoint" with scenario
   with_sample(() => {
     _ = output_of("checkpoint x") + output_of("mkdir /d")
     check_concurrent(first, second, reads: ["s list -r /", "s list -r / --at y"])
+  })
+}
+
+test "forget removes just that checkpoint, and frees its name" with scenarios {
+  with_sample(() => {
+    before = output_of("list -r /") + output_of("checkpoint x") + output_of("checkpoint y")
+    _ = output_of("delete -r /a")
+    expect output_of("forget x") == "" and output_of("checkpoints") == "y\n"
+    expect_refusal("restore x", "there's no checkpoint named x")
+    expect output_of("list -r / --at y") == before
+
+    expect output_of("checkpoint x") == "" and output_of("checkpoints") == "y\nx\n"
+    expect output_of("list -r / --at x") == "@4\tfolder\t/c\n"
+    expect output_of("forget y") + output_of("forget x") + output_of("checkpoints") == ""
+    expect output_of("check") == "ok: 1 entry\n"
+  })
+}
+
+test "whatever fails, a checkpoint is forgotten whole or not at all" with scenarios {
+  with_sample(() => {
+    _ = output_of("checkpoint x") + output_of("delete -r /a")
+    if each(true, false) { _ = output_of("checkpoint y") }
+    check_all_or_nothing("s forget x", reads: ["s checkpoints", "s list -r / --at x", "s check"])
+  })
+}
+
+test "a checkpoint can be forgotten while it's being read or restored" with scenarios {
+  first = each("s list -r / --at x", "s restore x", "s forget x", "s compact")
+  with_sample(() => {
+    _ = output_of("checkpoint x") + output_of("delete -r /a")
+    check_concurrent(first, "s forget x", reads: ["s checkpoints", "s list -r /"])
   })
 }

@@ -22,6 +22,8 @@ pub data Extent {
   subtree_size: Size,  // The bytes taken by this node and by all the nodes beneath it.
 }
 
+fn Extent.is_leaf(self) -> Bool { @subtree_size == @size }
+
 pub type Link = saved(Extent) | changed(Node)
 
 // A leaf has no children. A branch has one for each cell, whose key is that child's lower bound.
@@ -75,6 +77,19 @@ pub fn Reader.read_cached(edit self, extent: Extent) -> Frozen<Node> {
   @cache[extent] = node
   @cached_bytes += extent.size
   node
+}
+
+// Adds the nodes at or beneath `extent` to `seen`, and returns the bytes taken by those that
+// weren't in it. No leaf is read.
+pub fn Reader.measure(self, extent: Extent, edit seen: Set<Extent>) -> Size {
+  if not seen.add(extent) { return 0 }
+
+  var size = extent.size
+  if not extent.is_leaf() {
+    for child in @read_saved(extent).children { size += @measure(child, edit seen) }
+  }
+
+  size
 }
 
 // Children are written before their parent, so a walk down the tree can't go around in circles.

@@ -531,3 +531,77 @@ test "going back and forth between checkpoints makes no garbage, but what's lost
   restore("large")
   expect current_head().generation == 2 and current_head().end < 220 * 1500
 }
+
+fn forget(name: Name, store: Path = "store") {
+  change_forest(store, (edit trees) => trees.forget(name))
+}
+
+test "room is reclaimed once the last checkpoint that needs it is forgotten" {
+  create_filled()
+  keep("small")
+  set_range(0, 300, "-")
+  for name in ["large", "twin"] { keep(name) }
+  set_range(0, 300, none)
+  forget("large")
+  expect current_head().generation == 1
+
+  var earlier = snapshot_forest("store")
+  forget("twin")
+  expect current_head().generation == 2 and current_head().end < 30_000
+  expect value_at("small") == "old"
+
+  earlier.today.switch_to(earlier.find("twin").root)
+  expect earlier.today.get("m299") is not none
+}
+
+test "room that today's tree shared with a forgotten checkpoint is reclaimed when it's freed" {
+  create_filled()
+  keep("small")
+  set_range(0, 300, "-")
+  keep("large")
+  forget("large")
+  set_range(0, 300, none)
+  expect current_head().generation == 2 and current_head().end < 30_000
+}
+
+type Label = a | b | c
+type Use = fill(u8) | clear(u8) | keep(Label) | restore(Label) | forget(Label) | compact
+
+// Reads every node that the head or a checkpoint leads to, and counts each once.
+fn room_needed() -> Int {
+  head = current_head()
+  var trees = snapshot_forest("store"), found = Set<nodes.Extent>()
+  roots = [head.root, head.checkpoints?.catalog] + trees.checkpoints().map(one => one.root)
+  var pending = roots.filter_map(root => root)
+  reader = nodes.Reader(io.open("store/{data_name(head.generation)}"))
+  while pending.pop() is some(extent) {
+    found.add(extent)
+    for child in reader.read(extent).children {
+      if child is :saved(below) { pending.push(below) }
+    }
+  }
+
+  found.keys().sum(extent => extent.size)
+}
+
+test "the room in use is never overstated, and is exact after a forget" (steps: List<Use>) {
+  create_filled()
+  for one in steps {
+    var is_exact = one is :forget(_) | :compact
+    match one {
+      :fill(first) => set_range(first % 32, 8, "-")
+      :clear(first) => set_range(first % 32, 8, none)
+      :keep(label) => keep(label.name) catch forest.Refusal(_) {}
+      :restore(label) => restore(label.name) catch forest.Refusal(_) {}
+      :forget(label) => forget(label.name) catch forest.Refusal(_) { is_exact = false }
+      :compact => compact("store")
+    }
+
+    needed = room_needed()
+    expect if is_exact {
+      current_head().live_size() == needed
+    } else {
+      current_head().live_size() <= needed
+    }
+  }
+}

@@ -1,8 +1,8 @@
 // How much of a data file the trees need, so that a change can tell when it's mostly garbage.
 //
 // An exact count would take a walk over every checkpoint. This one is kept up without reading
-// anything. It's exact after a compaction, and from then on it may count too little but never too
-// much. So a compaction may come early, but never late.
+// anything. It's exact after a compaction or a forget, and from then on it may count too little but
+// never too much. So a compaction may come early, but never late.
 
 pub data Usage {
   held: Size = 0,    // The checkpoints' nodes take at least this many bytes.
