@@ -149,6 +149,15 @@ fn scan_in<E>(
   true
 }
 
+// Visits each key and value that just one of this tree and another in its file has, in no order.
+// It also visits, from both trees, the others that are in the same leaves.
+pub fn BTree.scan_unshared<E>(self, other: Extent?, visit: fn([u8], [u8]) fails E) {
+  for leaf in @reader.unshared_leaves(@saved_root(), other) {
+    cells = @reader.read(leaf).cells
+    for index in 0..cells.count() { visit(cells.key(index), cells.value(index)) }
+  }
+}
+
 // Adds the key, or replaces its value.
 pub fn BTree.put(edit self, key: [u8], value: [u8]) {
   claim every saved: Contents {

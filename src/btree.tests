@@ -157,3 +157,21 @@ test "trees that share nodes still share them when they're copied to another fil
   model.swap_remove(key_for(7))
   expect_agreement(edit copied, model)
 }
+
+test "a scan of what two trees don't share finds all that differs, and skips most else" (
+  seed: u32,
+) {
+  var rng = random.new(seed), tree = empty_tree()
+  for number in 0..256 { tree.put(key_for(number), "old") }
+  tree = reopened(tree)
+  original = tree.saved_root()
+
+  (removed, changed) = (key_for(rng.below(128)), key_for(128 + rng.below(200)))
+  tree.remove(removed)
+  tree.put(changed, "new")
+
+  var visited = List<(List<u8>, Text)>()
+  reopened(tree)
+    .scan_unshared(original, (key, value) => visited.push((copy key, value.utf8_lossy())))
+  expect visited.has((removed, "old")) and visited.has((changed, "new")) and visited.size < 64
+}

@@ -20,6 +20,7 @@ pub type Command =
   | batch(Batching)  // make the changes on standard input, one to a line, all or nothing
   | checkpoint(name: Name)  // keep today's tree under this name
   | checkpoints  // print the checkpoints' names, oldest first
+  | diff(name: Name, other: Name?)  // print what differs from a checkpoint to today, or to another
   | restore(name: Name)  // make today's tree what this checkpoint has
   | forget(name: Name)  // remove this checkpoint
   | check  // read the whole store, and report any damage

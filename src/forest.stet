@@ -82,6 +82,13 @@ pub fn Forest.checkpoints(edit self) -> List<Checkpoint> {
 
 fn name_in(key: [u8]) -> Name? { Name.of(try key.utf8()) }
 
+// Returns two trees to be read side by side, each of which starts as today's.
+pub fn Forest.into_pair(take self) -> (BTree, BTree) {
+  @catalog.switch_to(@today.saved_root())
+  Forest { today, catalog, .. } = take self
+  (today, catalog)
+}
+
 // Makes a checkpoint of today's tree, which mustn't have changes that are still to be written.
 pub fn Forest.keep(edit self, name: Name) {
   if @catalog.get(name) is not none { fail Refusal.name_taken(name) }

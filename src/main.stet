@@ -7,6 +7,7 @@ import ./batch
 import ./btree { BTree }
 import ./check
 import ./commands { Command }
+import ./diff
 import ./entries { Address, Id, Kind, Name }
 import ./forest { Forest }
 import ./nodes { Damaged }
@@ -137,6 +138,16 @@ fn list_subtree(store_path: Path, address: Address, only_name: Name?, at: Name?)
   }
 }
 
+fn print_differences(store_path: Path, name: Name, other: Name?) {
+  var trees = store.snapshot_forest(store_path)
+  from = trees.find(name).root
+  to = if other is some(given) { trees.find(given).root } else { trees.today.saved_root() }
+  var (before, after) = trees.into_pair()
+  before.switch_to(from)
+  after.switch_to(to)
+  diff.describe(edit before, edit after, line => Console.print(line))
+}
+
 fn check_store(store_path: Path) {
   var db = store.snapshot(store_path)
   count = check.check(edit db)
@@ -157,6 +168,7 @@ fn run(store_path: Path, command: Command) {
     :batch(batching) => run_batch(store_path, batching.require_end)
     :checkpoint(name) => store.change_forest(store_path, (edit trees) => trees.keep(name))
     :checkpoints => list_checkpoints(store_path)
+    :diff(name, other) => print_differences(store_path, name, other)
     :restore(name) => store.change_forest(store_path, (edit trees) => trees.restore(name))
     :forget(name) => store.change_forest(store_path, (edit trees) => trees.forget(name))
     :check => check_store(store_path)

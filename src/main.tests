@@ -507,7 +507,7 @@ test "naming a checkpoint that isn't there is refused" with scenarios {
     if each(true, false) { _ = output_of("checkpoint other") }
     for command in [
       "find / --at x", "list / --at x", "list -r / --at x", "search / f --at x", "restore x",
-      "forget x",
+      "forget x", "diff x", "diff x x",
     ] {
       expect_refusal(command, "there's no checkpoint named x")
     }
@@ -517,7 +517,7 @@ test "naming a checkpoint that isn't there is refused" with scenarios {
 test "a batch takes no command about checkpoints" with scenarios {
   with_sample(() => {
     _ = output_of("checkpoint x")
-    for line in ["checkpoint y", "checkpoints", "restore x", "forget x"] {
+    for line in ["checkpoint y", "checkpoints", "diff x", "restore x", "forget x"] {
       message = "line 1: a batch takes only mkdir, create, rename, move and delete"
       expect_refusal("batch", message, "{line}\n")
     }
@@ -625,5 +625,72 @@ test "a checkpoint can be forgotten while it's being read or restored" with scen
   with_sample(() => {
     _ = output_of("checkpoint x") + output_of("delete -r /a")
     check_concurrent(first, "s forget x", reads: ["s checkpoints", "s list -r /"])
+  })
+}
+
+test "a reorganization is reviewed and taken back" with scenarios {
+  scenarios.run(main, autostart: false, () => {
+    _ = output_of("init")
+    setup = """
+      mkdir /src
+      mkdir /src/lib
+      create /src/lib/a
+      mkdir /tmp
+      create /tmp/x
+      create /notes
+      mkdir /doc
+      create /doc/d
+
+      """
+    expect output_of("batch", setup) == "@1\n@2\n@3\n@4\n@5\n@6\n@7\n@8\n"
+    expect output_of("checkpoint before") == ""
+
+    reorganization = """
+      mkdir /new
+      move /src /new --as v1
+      delete -r /tmp
+      rename /notes n
+      rename /n notes
+      rename /doc old
+      mkdir /doc
+      move /old/d /doc
+      delete /old
+
+      """
+    expect output_of("batch", reorganization) == "@9\n@10\n"
+    expect output_of("diff before") == """
+      moved\t@1\tfolder\t/src\t/new/v1
+      deleted\t@4\tfolder\t/tmp
+      deleted\t@5\tfile\t/tmp/x
+      deleted\t@7\tfolder\t/doc
+      moved\t@8\tfile\t/doc/d\t/doc/d
+      added\t@9\tfolder\t/new
+      added\t@10\tfolder\t/doc
+
+      """
+
+    expect output_of("restore before") == "" and output_of("create @4/y") == "@11\n"
+    expect output_of("list -r / --at before") == """
+      @7\tfolder\t/doc
+      @8\tfile\t/doc/d
+      @6\tfile\t/notes
+      @1\tfolder\t/src
+      @2\tfolder\t/src/lib
+      @3\tfile\t/src/lib/a
+      @4\tfolder\t/tmp
+      @5\tfile\t/tmp/x
+
+      """
+  })
+}
+
+test "two checkpoints can be compared in either order" with scenarios {
+  with_sample(() => {
+    _ = output_of("checkpoint x") + output_of("batch", "rename /a z\ndelete @3\n")
+    _ = output_of("checkpoint y") + output_of("delete /c")
+    expect output_of("diff x y") == "moved\t@1\tfolder\t/a\t/z\ndeleted\t@3\tfile\t/a/b/f\n"
+    expect output_of("diff y x") == "moved\t@1\tfolder\t/z\t/a\nadded\t@3\tfile\t/a/b/f\n"
+    expect output_of("diff x x") == ""
+    expect_refusal("diff x z", "there's no checkpoint named z")
   })
 }

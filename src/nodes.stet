@@ -92,6 +92,25 @@ pub fn Reader.measure(self, extent: Extent, edit seen: Set<Extent>) -> Size {
   size
 }
 
+// Returns the leaves that just one of two trees has. It doesn't look beneath a node that both have.
+pub fn Reader.unshared_leaves(self, one: Extent?, other: Extent?) -> List<Extent> {
+  var leaves = List<Extent>(), pending = Heap.of([one, other].filter_map(root => root), is_later)
+  while pending.pop(is_later) is some(extent) {
+    // Its parents are later in the file, so if both trees have it, both have led to it by now.
+    if pending.peek() == extent {
+      pending.pop(is_later)
+    } else if extent.is_leaf() {
+      leaves.push(extent)
+    } else {
+      for child in @read_saved(extent).children { pending.push(child, is_later) }
+    }
+  }
+
+  leaves
+}
+
+fn is_later(one: Extent, other: Extent) -> Bool { one.at > other.at }
+
 // Children are written before their parent, so a walk down the tree can't go around in circles.
 fn SavedNode.is_well_formed(self, extent: Extent) -> Bool {
   @cells.is_well_formed()

@@ -10,7 +10,7 @@ part tables
 import bytes { Bytes }
 import ./btree { BTree, Contents, acts_as_map }
 import ./entries { Entry, Id, Kind, Name, root }
-import ./nodes { Damaged }
+import ./nodes { Damaged, Extent }
 
 data SavedChild { id: Id, kind: Kind }
 data SavedEntry { kind: Kind, parent: Id, name: Name }
@@ -38,6 +38,11 @@ fn decode_child(parent: Id, name: Name, value: [u8]) -> Entry {
   Entry { id: saved.id, kind: saved.kind, parent, name }
 }
 
+fn decode_entry(id: Id, value: [u8]) -> Entry {
+  saved = bytes.try_decode<SavedEntry>(value) else fail unreadable("@{id}")
+  Entry { id, kind: saved.kind, parent: saved.parent, name: saved.name }
+}
+
 pub fn entry(edit db: BTree, id: Id) -> Entry? {
   claim if succeeds and result is some(found) { found.id == id }
   claim db.writes == old db.writes
@@ -45,9 +50,7 @@ pub fn entry(edit db: BTree, id: Id) -> Entry? {
     if succeeds and acts_as_map(saved) { result == tables(db, saved).entry(id) }
   }
 
-  value = try db.get(id_key('e', id))
-  saved = bytes.try_decode<SavedEntry>(value) else fail unreadable("@{id}")
-  Entry { id, kind: saved.kind, parent: saved.parent, name: saved.name }
+  decode_entry(id, try db.get(id_key('e', id)))
 }
 
 pub fn child(edit db: BTree, parent: Id, name: Name) -> Entry? {
@@ -86,6 +89,23 @@ pub fn has_children(edit db: BTree, parent: Id) -> Bool {
 }
 
 fn name_in(key: [u8]) -> Name? { Name.of(try key[id_key_size..].utf8()) }
+
+fn id_in(key: [u8]) -> Id? { Id.of(try key.be64(1)) }
+
+// Visits what the records and the index say wherever this tree and another may differ. So an entry
+// that differs is visited as each tree has it, and some that don't are visited too.
+pub fn scan_unshared<E>(db: BTree, other: Extent?, visit: fn(Entry) fails E) {
+  db.scan_unshared(other, (key, value) => {
+    if key == next_id_key { return }
+
+    id = id_in(key) else fail unreadable("a key")
+    if key.starts_with("e") {
+      visit(decode_entry(id, value))
+    } else {
+      visit(decode_child(id, name_in(key) else fail unreadable("a name in @{id}"), value))
+    }
+  })
+}
 
 pub fn add(edit db: BTree, new: Entry) {
   claim every saved: Contents {
