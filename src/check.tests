@@ -1,6 +1,8 @@
 import io
+import random
 import system { FakeDisk }
-import ./entries { Entry }
+import ./entries { Name }
+import ./store
 
 with Fs, Disk, FileInfo, FileControl = FakeDisk.new()
 
@@ -34,4 +36,104 @@ test "an old path that was left in the index is found" {
 
 test "an id that could be given out again is found" {
   expect checked([Entry { ..outer, id: 3 }]) fails Damaged { reason: "@3 was never given out" }
+}
+
+fn keep(name: Name) {
+  store.change_forest("store", (edit trees) => trees.keep(name))
+}
+
+// Long names put each record and each key of the index in a leaf with few others.
+fn long_name(number: Int) -> Name { "{number}{"-".repeat(1100)}" }
+
+// Makes a sound tree of 30 entries, with a checkpoint named sound, and returns the entries.
+fn create_sound(edit rng: random.Rng) -> List<Entry> {
+  var written = List<Entry>(), folders: List<Id> = [root]
+  store.create("store")
+  store.change(
+    "store",
+    (edit db) => for _ in 0..30 {
+      id = records.allocate_id(edit db)
+      kind: entries.Kind = if rng.below(2) == 0 { :folder } else { :file }
+      entry = Entry { id, kind, parent: folders[rng.below(folders.size)], name: long_name(id) }
+      if kind is :folder { folders.push(id) }
+      records.add(edit db, entry)
+      written.push(entry)
+    },
+  )
+
+  keep("sound")
+  written
+}
+
+// Writes to the records and the index without the rules, so the result may or may not be a tree.
+fn meddle(edit db: BTree, entry: Entry, edit rng: random.Rng) {
+  other = Id(rng.below(33))
+  changed = match rng.below(4) {
+    0 => Entry { ..entry, id: other }
+    1 => Entry { ..entry, kind: if entry.kind is :file { :folder } else { :file } }
+    2 => Entry { ..entry, parent: other }
+    else => Entry { ..entry, name: long_name(other) }
+  }
+
+  if rng.below(2) == 0 { records.remove(edit db, entry) }
+  match rng.below(4) {
+    0 => {}
+    1 => records.remove(edit db, changed)
+    else => records.add(edit db, changed)
+  }
+}
+
+fn passes(work: fn() -> Int fails store.Problem | Damaged | io.Error) -> Bool {
+  _ = work() catch Damaged(_) { return false }
+  true
+}
+
+test "a checkpoint passes just if its tree would pass as today's" (seed: u32) {
+  var rng = random.new(seed)
+  written = create_sound(edit rng)
+  for _ in 0..10 {
+    store.change(
+      "store",
+      (edit db) => for _ in 0..=rng.below(2) {
+        meddle(edit db, written[rng.below(written.size)], edit rng)
+      },
+    )
+
+    var db = store.snapshot("store")
+    is_sound = passes(() => check(edit db))
+    keep("meddled")
+    store.change_forest("store", (edit trees) => trees.restore("sound"))
+    expect passes(() => check_forest(store.snapshot_forest("store"))) == is_sound
+    store.change_forest("store", (edit trees) => trees.forget("meddled"))
+  }
+}
+
+test "a checkpoint that has given out an id which today's tree could give again is found" {
+  store.create("store")
+  store.change("store", (edit db) => _ = records.allocate_id(edit db))
+  keep("ahead")
+  store.change("store", (edit db) => db.switch_to(none))
+  expect check_forest(store.snapshot_forest("store")) fails Damaged {
+    reason: "in checkpoint ahead, the next id is out of order",
+  }
+}
+
+test "damage to any node of the catalog, a checkpoint or today's tree is found" {
+  var rng = random.new(1)
+  written = create_sound(edit rng)
+  for entry in written.reversed().first_items(3) {
+    store.change("store", (edit db) => records.remove(edit db, entry))
+    keep(entry.name)
+  }
+
+  store.compact("store")  // Every byte of the file is now in use.
+  expect check_forest(store.snapshot_forest("store")) == 27
+  intact = io.read("store/data.2")
+  for at in 0..intact.size by 499 {
+    var flipped = copy intact
+    flipped[at] ^= 1
+    io.save("store/data.2", flipped)
+    expect check_forest(store.snapshot_forest("store")) fails Damaged { .. }
+    expect store.compact("store") fails Damaged { .. }
+  }
 }

@@ -149,8 +149,7 @@ fn print_differences(store_path: Path, name: Name, other: Name?) {
 }
 
 fn check_store(store_path: Path) {
-  var db = store.snapshot(store_path)
-  count = check.check(edit db)
+  count = check.check_forest(store.snapshot_forest(store_path))
   Console.print("ok: {count.with_noun("entry", "entries")}")
 }
 

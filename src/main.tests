@@ -694,3 +694,22 @@ test "two checkpoints can be compared in either order" with scenarios {
     expect_refusal("diff x z", "there's no checkpoint named z")
   })
 }
+
+test "check counts today's entries, and reports damage that only a checkpoint has" with scenarios {
+  with_sample(() => {
+    _ = output_of("checkpoint x") + output_of("delete -r /a")
+    expect output_of("check") == "ok: 1 entry\n"
+
+    var data = scenarios.read_file_bytes("s/data.1") else panic("the store has a data file")
+    data[12288 + 20] ^= 1
+    scenarios.write_file("s/data.1", data)
+    expect output_of("list /") == "@4\tfolder\t/c\n"
+    for command in ["list / --at x", "diff x", "restore x", "compact"] {
+      expect run_command("s {command}").exit_code == 3
+    }
+
+    damage = "in checkpoint x, the node at byte 12288 has the wrong checksum"
+    expect run_command("s check")
+      == CommandResult { exit_code: 3, stderr: "subtree: the store is damaged: {damage}\n" }
+  })
+}
