@@ -137,3 +137,26 @@ test "damage to any node of the catalog, a checkpoint or today's tree is found" 
     expect store.compact("store") fails Damaged { .. }
   }
 }
+
+test "a cycle that only a checkpoint has is found" {
+  store.create("store")
+  store.change(
+    "store",
+    (edit db) => for entry in [outer, inner] {
+      _ = records.allocate_id(edit db)
+      records.add(edit db, entry)
+    },
+  )
+
+  keep("sound")
+  store.change("store", (edit db) => {
+    records.remove(edit db, outer)
+    records.add(edit db, Entry { ..outer, parent: each(1, 2) })
+  })
+
+  keep("looped")
+  store.change_forest("store", (edit trees) => trees.restore("sound"))
+  expect check_forest(store.snapshot_forest("store")) fails Damaged {
+    reason: "in checkpoint looped, some entries can't be reached from the root",
+  }
+}
