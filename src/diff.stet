@@ -29,16 +29,39 @@ fn candidates(before: BTree, after: BTree) -> List<Id> {
   ids
 }
 
+data Step { id: Id, path_size: Int }
+
+// The path that was last looked up, and the entries on it. The next one is usually close by, and
+// then a deep tree needn't be climbed again for each line.
+type Trail { path: Text = "", steps: List<Step> = [] }
+
+fn Trail.path_of(edit self, edit db: BTree, entry: Entry) -> Text {
+  while @steps.last() is some(step) and step.id != entry.parent { @steps.pop() }
+  @path.truncate(@steps.last()?.path_size else 0)
+  if @steps.is_empty() {
+    for folder in reverse tree.lineage(edit db, entry.parent) { @descend(folder) }
+  }
+
+  @descend(entry)
+  @path
+}
+
+fn Trail.descend(edit self, entry: Entry) {
+  @path.add("/{entry.name}")
+  @steps.push(Step { id: entry.id, path_size: @path.size })
+}
+
 // Passes `print` a line for each entry that differs.
 pub fn describe(edit before: BTree, edit after: BTree, print: fn(Str)) {
+  var old_trail = Trail {}, new_trail = Trail {}
   for id in candidates(before, after) {
     (from, to) = (records.entry(edit before, id), records.entry(edit after, id))
     difference = compare(from, to) else continue
     entry = to else from else panic("an entry that differs is in one of the trees")
 
     var line = "{difference.name}\t@{id}\t{entry.kind.name}"
-    if from is not none { line.add("\t{tree.path_of(edit before, id)}") }
-    if to is not none { line.add("\t{tree.path_of(edit after, id)}") }
+    if from is some(was) { line.add("\t{old_trail.path_of(edit before, was)}") }
+    if to is some(now) { line.add("\t{new_trail.path_of(edit after, now)}") }
     print(line)
   }
 }

@@ -120,7 +120,7 @@ fn existing_entry(edit db: BTree, id: Id) -> Entry {
 }
 
 // Returns the entry with this id, then its parent, and so on up to a child of the root.
-fn lineage(edit db: BTree, id: Id) -> List<Entry> {
+pub fn lineage(edit db: BTree, id: Id) -> List<Entry> {
   claim if succeeds {
     (if result.is_empty() { root } else { result[0].id }) == id
   }
