@@ -1,6 +1,7 @@
 // These tests run the real main on a simulated machine.
 import file_details
 import io
+import random
 import sim
 import server/scenarios { CommandResult, check_all_or_nothing, check_concurrent, run_command }
 
@@ -711,5 +712,160 @@ test "check counts today's entries, and reports damage that only a checkpoint ha
     damage = "in checkpoint x, the node at byte 12288 has the wrong checksum"
     expect run_command("s check")
       == CommandResult { exit_code: 3, stderr: "subtree: the store is damaged: {damage}\n" }
+  })
+}
+
+// A model of checkpoints, in which each is a whole copy of the tree.
+data Placed { kind: Kind, parent: Id, name: Text }
+type Plain { entries: Map<Id, Placed> = Map() }
+type Model { today: Plain = Plain {}, kept: Map<Text, Plain> = Map(), last_id: Id = 0 }
+
+fn Plain.path(self, id: Id) -> Text {
+  if @entries.get(id) is some(entry) { "{@path(entry.parent)}/{entry.name}" } else { "" }
+}
+
+fn Plain.is_within(self, id: Id, top: Id) -> Bool {
+  id == top or (id != 0 and @is_within(@entries[id].parent, top))
+}
+
+fn Plain.has_room(self, id: Id, folder: Id, name: Str) -> Bool {
+  (folder == 0 or @entries[folder].kind is :folder)
+    and not @entries.any(
+      (other, entry) => other != id and entry.parent == folder and entry.name == name
+    )
+}
+
+fn Plain.pick(self, choice: u8) -> Id {
+  ([Id(0)] + @entries.keys())[Int(choice) % (@entries.size + 1)]
+}
+
+fn Plain.listing(self) -> Text {
+  ids = @entries.keys().sorted_by(id => @path(id))
+  ids.map(id => "@{id}\t{@entries[id].kind.name}\t{@path(id)}\n").join("")
+}
+
+fn Plain.diff(self, other: Plain, last_id: Id) -> Text {
+  var lines = ""
+  for id in 1..=last_id {
+    lines.add(match (@entries.get(id), other.entries.get(id)) {
+      (none, some(new)) => "added\t@{id}\t{new.kind.name}\t{other.path(id)}\n"
+      (some(gone), none) => "deleted\t@{id}\t{gone.kind.name}\t{@path(id)}\n"
+      (some(was), some(now)) if was != now =>
+        "moved\t@{id}\t{was.kind.name}\t{@path(id)}\t{other.path(id)}\n"
+      else => ""
+    })
+  }
+
+  lines
+}
+
+// With few names, steps often collide. The long one makes the B-trees split and merge their nodes.
+type Word = a | b | long
+
+fn Word.spelled(self) -> Text {
+  if self is :long { "x".repeat(900) } else { @name }
+}
+
+type Step =
+  | create(u8, Word, Kind)
+  | move(u8, u8, Word)
+  | delete(u8)
+  | checkpoint(Word)
+  | restore(Word)
+  | forget(Word)
+  | compact
+  | link_copy
+
+fn expect_outcome(command: Str, is_allowed: Bool, printed: Str = "") -> Bool {
+  outcome = run_command("s {command}")
+  expect (outcome.exit_code, outcome.stdout[..]) == if is_allowed { (0, printed) } else { (1, "") }
+  is_allowed
+}
+
+fn Model.take_step(edit self, step: Step) {
+  match step {
+    :create(choice, word, kind) => {
+      (id, parent, name) = (@last_id + 1, @today.pick(choice), word.spelled())
+      command = "{if kind is :folder { "mkdir" } else { "create" }} @{parent}/{name}"
+      if expect_outcome(command, @today.has_room(id, parent, name), "@{id}\n") {
+        @today.entries[id] = Placed { kind, parent, name }
+        @last_id = id
+      }
+    }
+    :move(source, destination, word) => {
+      (id, parent, name) = (@today.pick(source), @today.pick(destination), word.spelled())
+      is_allowed = @today.has_room(id, parent, name) and not @today.is_within(parent, id)
+      if expect_outcome("move @{id} @{parent} --as {name}", is_allowed) {
+        @today.entries[id] = Placed { kind: @today.entries[id].kind, parent, name }
+      }
+    }
+    :delete(choice) => {
+      (top, before) = (@today.pick(choice), copy @today)
+      if expect_outcome("delete -r @{top}", top != 0) {
+        @today.entries.retain((id, _) => not before.is_within(id, top))
+      }
+    }
+    :checkpoint(word) => {
+      name = word.spelled()
+      if expect_outcome("checkpoint {name}", not @kept.has(name)) { @kept[name] = @today }
+    }
+    :restore(word) => {
+      name = word.spelled()
+      if expect_outcome("restore {name}", @kept.has(name)) { @today = @kept[name] }
+    }
+    :forget(word) => {
+      name = word.spelled()
+      if expect_outcome("forget {name}", @kept.has(name)) { @kept.retain((one, _) => one != name) }
+    }
+    :compact => _ = output_of("compact")
+    :link_copy => {
+      scenarios.main_host().run_function(() => io.remove_tree("b") catch e { panic("{e}") })
+      link_copy()
+    }
+  }
+}
+
+fn Model.expect_agreement(self) {
+  expect output_of("list -r /") == @today.listing()
+  expect output_of("check") == "ok: {@today.entries.size.with_noun("entry", "entries")}\n"
+  expect output_of("checkpoints") == @kept.map((name, _) => "{name}\n").join("")
+  for name, kept in @kept {
+    expect output_of("list -r / --at {name}") == kept.listing()
+    expect output_of("diff {name}") == kept.diff(@today, @last_id)
+    for other, other_kept in @kept {
+      expect output_of("diff {name} {other}") == kept.diff(other_kept, @last_id)
+    }
+  }
+}
+
+test "checkpoints agree with whole copies of the tree" (steps: List<Step>) with scenarios {
+  scenarios.run(main, autostart: false, () => {
+    _ = output_of("init")
+    var model = Model {}
+    for step in steps { model.take_step(step) }
+    model.expect_agreement()
+  })
+}
+
+test "checkpoints of a tree that grows large agree with whole copies of it" with scenarios {
+  var rng = random.new(each(1, 2, 3)), model = Model {}
+  scenarios.run(main, autostart: false, () => {
+    _ = output_of("init")
+    for round in 1..=400 {
+      (first, second) = (u8(rng.below(256)), u8(rng.below(256)))
+      word = Word.all[rng.below(3)]
+      model.take_step(match rng.below(40) {
+        0 => :compact
+        1 => :link_copy
+        2 => :restore(word)
+        3..=4 => :forget(word)
+        5..=8 => :checkpoint(word)
+        9..=10 => :delete(first)
+        11..=18 => :move(first, second, word)
+        else => :create(first, word, if second < 220 { :folder } else { :file })
+      })
+
+      if round % 20 == 0 { model.expect_agreement() }
+    }
   })
 }
