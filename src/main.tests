@@ -388,6 +388,11 @@ test "whichever file a store loses, every command reports damage" with scenarios
     "delete /c",
     "batch",
     "compact",
+    "checkpoint x",
+    "checkpoints",
+    "diff x",
+    "restore x",
+    "forget x",
   )
   with_sample(() => {
     compactions = each(0, 1)
@@ -712,6 +717,17 @@ test "check counts today's entries, and reports damage that only a checkpoint ha
     damage = "in checkpoint x, the node at byte 12288 has the wrong checksum"
     expect run_command("s check")
       == CommandResult { exit_code: 3, stderr: "subtree: the store is damaged: {damage}\n" }
+  })
+}
+
+test "whatever fails, a shared store's checkpoints are changed whole or not at all" with scenarios {
+  command = each("b checkpoint y", "b restore x", "b forget x")
+  with_sample(() => {
+    _ = output_of("checkpoint x") + output_of("mkdir /d")
+    link_copy()
+    reads: List<Text> = ["s checkpoints", "s diff x", "b checkpoints", "b diff x", "b check"]
+    check_all_or_nothing(command, reads: reads, ignored_files: ["b/data.1"])
+    expect output_of("checkpoints") == "x\n" and output_of("diff x") == "added\t@5\tfolder\t/d\n"
   })
 }
 

@@ -37,7 +37,35 @@ at_most $(($(stored_bytes linked) - before)) 65536
 test -f linked/data.3
 same "$("$PROGRAM" linked check)" "ok: 1,010,102 entries"
 
-# Deleting them gives the space back.
+# A hundred checkpoints, one move apart, take little room, even after a compaction.
+cp -a large kept
+alone=$(stored_bytes kept)
+for number in $(seq 0 99); do
+  "$PROGRAM" kept checkpoint "c$number"
+  "$PROGRAM" kept move "/other/top/d$number/e5" / --as "m$number"
+done
+"$PROGRAM" kept compact
+at_most "$(stored_bytes kept)" $((alone * 11 / 10))
+same "$("$PROGRAM" kept diff c0 | grep -c '^moved')" 100
+same "$("$PROGRAM" kept search / f7 --at c50 | grep -c '/other/top/')" 9950
+
+# Though they hold nearly all of the store, a change, a checkpoint or a restore writes a few nodes.
+"$PROGRAM" kept delete -r /other
+same "$("$PROGRAM" kept diff c99 | grep -c '^deleted')" 1000002
+for command in "checkpoint small" "restore c0" "checkpoint large" "restore small" "rename /m0 n"; do
+  before=$(stored_bytes kept)
+  "$PROGRAM" kept $command
+  at_most $(($(stored_bytes kept) - before)) 65536
+  test -f kept/data.3
+done
+same "$("$PROGRAM" kept check)" "ok: 10,100 entries"
+
+# Forgetting them gives the space back.
+for name in $("$PROGRAM" kept checkpoints | grep -v small); do "$PROGRAM" kept forget "$name"; done
+at_most "$(stored_bytes kept)" $((alone / 20))
+same "$("$PROGRAM" kept diff small | cut -f1,4,5)" "$(printf 'moved\t/m0\t/n')"
+
+# Deleting the million files gives the space back.
 "$PROGRAM" large delete -r /other/top
 at_most "$(stored_bytes large)" 4096
 same "$("$PROGRAM" large check)" "ok: 1 entry"
@@ -55,7 +83,9 @@ same "$(grep -c '' names)" 200000
 awk 'BEGIN { for (i = 0; i < 200000; i++) print "mkdir @" i "/d" }' \
   | "$PROGRAM" deep batch > /dev/null
 same "$("$PROGRAM" deep move /d @200000 2>&1)" "subtree: a folder can't be moved inside itself"
+"$PROGRAM" deep checkpoint chain
 "$PROGRAM" deep move @100001 / --as half
+same "$("$PROGRAM" deep diff chain | cut -f1,2,5)" "$(printf 'moved\t@100001\t/half')"
 same "$("$PROGRAM" deep find @200000 | cut -f3 | cut -c1-9)" /half/d/d
 "$PROGRAM" deep delete -r /d
 same "$("$PROGRAM" deep check)" "ok: 100,000 entries"
@@ -64,4 +94,6 @@ same "$("$PROGRAM" deep check)" "ok: 100,000 entries"
 name=$(head -c 100000 /dev/zero | tr '\0' x)
 "$PROGRAM" wide rename /7 "$name"
 same "$("$PROGRAM" wide find "/$name" | cut -f3)" "/$name"
+"$PROGRAM" wide checkpoint "$name"
+same "$("$PROGRAM" wide checkpoints)" "$name"
 same "$("$PROGRAM" wide check)" "ok: 200,000 entries"
