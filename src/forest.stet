@@ -4,7 +4,7 @@
 // Those are kept by name in the catalog, a B-tree of its own, which other changes needn't read.
 import bytes { Bytes }
 import io
-import ./btree { BTree }
+import ./btree { BTree, Contents, acts_as_map }
 import ./entries { Name }
 import ./nodes { Damaged, Extent }
 import ./records
@@ -49,6 +49,21 @@ pub fn Forest.new(
   }
 }
 
+// The checkpoint that has this name, if the catalog held `saved` when it was opened.
+spec fn Forest.named(self, saved: Contents, name: Name) -> SavedCheckpoint? {
+  bytes.try_decode<SavedCheckpoint>(try @catalog.contents(saved).get(name.bytes))
+}
+
+spec fn Forest.has_name(self, saved: Contents, name: Name) -> Bool {
+  @catalog.contents(saved).get(name.bytes) is not none
+}
+
+// Whether the catalog is as it was under every name but this one.
+spec fn keeps_others(before: Forest, after: Forest, saved: Contents, name: Name) -> Bool {
+  after.catalog.contents(saved).without(name.bytes)
+    == before.catalog.contents(saved).without(name.bytes)
+}
+
 fn decode(name: Name, value: [u8]) -> Checkpoint {
   saved = bytes.try_decode<SavedCheckpoint>(value)
     else fail Damaged { reason: "checkpoint {name} can't be decoded" }
@@ -63,12 +78,23 @@ fn Forest.save(edit self, checkpoint: Checkpoint) {
 }
 
 pub fn Forest.find(edit self, name: Name) -> Checkpoint {
+  claim @today.writes == old @today.writes and @catalog.writes == old @catalog.writes
+  claim every saved: Contents {
+    if acts_as_map(saved) {
+      (if succeeds {
+        @named(saved, name) is some(kept) and result.root == kept.root
+      }) and (if fails Refusal(_) { not @has_name(saved, name) })
+    }
+  }
+
   value = @catalog.get(name) else fail Refusal.missing(name)
   decode(name, value)
 }
 
 // Returns the checkpoints, oldest first.
 pub fn Forest.checkpoints(edit self) -> List<Checkpoint> {
+  claim @today.writes == old @today.writes and @catalog.writes == old @catalog.writes
+
   var found = List<Checkpoint>()
   @catalog.scan("", (key, value) => {
     name = name_in(key) else fail Damaged { reason: "a checkpoint's name can't be decoded" }
@@ -91,6 +117,21 @@ pub fn Forest.into_pair(take self) -> (BTree, BTree) {
 
 // Makes a checkpoint of today's tree, which mustn't have changes that are still to be written.
 pub fn Forest.keep(edit self, name: Name) {
+  claim @today.writes == old @today.writes
+  claim every saved: Contents {
+    if acts_as_map(saved) {
+      if (old self).has_name(saved, name) { fails } else { never fails Refusal(_) }
+    }
+  }
+
+  claim every saved: Contents {
+    if succeeds {
+      keeps_others(old self, self, saved, name)
+        and @named(saved, name) is some(kept)
+        and kept.root == (old self).today.saved_root()
+    }
+  }
+
   if @catalog.get(name) is not none { fail Refusal.name_taken(name) }
 
   root = @today.saved_root()
@@ -101,6 +142,27 @@ pub fn Forest.keep(edit self, name: Name) {
 
 // Makes today's tree the checkpoint's, except that the ids given out since then stay used up.
 pub fn Forest.restore(edit self, name: Name) {
+  claim @catalog.writes == old @catalog.writes
+
+  // These are the steps that `restoring_is_safe` is about.
+  claim before BTree.switch_to(_, root) {
+    last Forest.find(_, asked) returned found and asked == name and root == found.root
+  }
+
+  claim before records.retire_ids(_, first_free) {
+    BTree.switch_to called
+      and records.next_id.calls.size == 1
+      and last records.next_id returned next
+      and first_free == next
+  }
+
+  claim before BTree.switch_to(_, _) { records.next_id returned _ }
+  claim if succeeds {
+    records.retire_ids returned _ and BTree.switch_to.calls.size == 1
+  }
+
+  claim never uses BTree.put except [records.retire_ids]
+
   root = @find(name).root
   first_free = records.next_id(edit @today)
   @today.switch_to(root)
@@ -110,6 +172,19 @@ pub fn Forest.restore(edit self, name: Name) {
 
 // Removes a checkpoint. Only a walk over the other trees can tell how much room that frees.
 pub fn Forest.forget(edit self, name: Name) {
+  claim @today.writes == old @today.writes
+  claim every saved: Contents {
+    if succeeds {
+      keeps_others(old self, self, saved, name) and not @has_name(saved, name)
+    }
+  }
+
+  claim every saved: Contents {
+    if acts_as_map(saved) {
+      if (old self).has_name(saved, name) { never fails Refusal(_) } else { fails }
+    }
+  }
+
   _ = @find(name)
   @catalog.remove(name)
 

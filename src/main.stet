@@ -25,6 +25,17 @@ Options is cli.Cli { store as "STORE", command as "COMMAND" }
 // There's no way to change the tree or the files but through the functions that have the proofs.
 claim never uses BTree.put except [commands.apply, Forest.save, records.retire_ids]
 claim never uses BTree.remove except [commands.apply, Forest.forget]
+claim never uses records.retire_ids except [Forest.restore]
+
+claim never uses BTree.switch_to except [
+  Forest.restore,
+  Forest.write_all,
+  open_tree,  // This and the next two only read.
+  print_differences,
+  check_store,
+]
+
+claim never uses Forest.save except [Forest.keep, Forest.write_all]
 claim never uses files except [files.read, store.create, store.change_forest, store.compact]
 
 // Only `remove_data` removes a file, only `recover` cuts one, and only `save_head` replaces one.
@@ -104,8 +115,9 @@ fn list_checkpoints(store_path: Path) {
 
 // Opens a checkpoint's tree to be read, or today's if there's no name.
 fn open_tree(store_path: Path, at: Name?) -> BTree {
+  name = at else return store.snapshot(store_path)
   var trees = store.snapshot_forest(store_path)
-  if at is some(name) { trees.today.switch_to(trees.find(name).root) }
+  trees.today.switch_to(trees.find(name).root)
   trees.today
 }
 

@@ -163,5 +163,11 @@ pub fn allocate_id(edit db: BTree) -> Id {
 
 // Makes sure that no id below `first_free` is given out from now on.
 pub fn retire_ids(edit db: BTree, first_free: Id) {
+  claim every saved: Contents {
+    if succeeds and acts_as_map(saved) {
+      retires(tables(old db, saved), tables(db, saved), first_free)
+    }
+  }
+
   if next_id(edit db) < first_free { db.put(next_id_key, bytes.encode<Id>(first_free)) }
 }

@@ -204,6 +204,8 @@ pub fn snapshot_forest(path: Path) -> Forest {
 
 // Commits all that `apply` does to the tree, or nothing if `apply` fails.
 pub fn change<R: Owned, E>(path: Path, apply: fn(edit BTree) -> R fails E) -> R {
+  claim if succeeds { change_forest returned _ } except [apply]
+
   change_forest(path, (edit trees) => apply(edit trees.today))
 }
 
@@ -315,6 +317,10 @@ fn commit_in_place(folder: io.Folder, head: Head, take file: io.File, take trees
   }
 
   claim if succeeds {
+    last Forest.write_changes returned written and result.checkpoints == written.checkpoints
+  }
+
+  claim if succeeds {
     last BTree.write_changes returned root and result.root == root
   }
 
@@ -377,6 +383,9 @@ fn commit_next_generation(folder: io.Folder, head: Head, take trees: Forest) -> 
   }
 
   claim if succeeds { last BTree.write_all returned root and result.root == root }
+  claim if succeeds {
+    last Forest.write_all returned written and result.checkpoints == written.checkpoints
+  }
 
   committed = write_next_generation(folder, head, trees) catch e {
     remove_data(folder, head.generation + 1)  // The disk may be full.

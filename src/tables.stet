@@ -84,6 +84,17 @@ pub spec fn allocates(before: Tables, after: Tables, id: Id) -> Bool {
     }
 }
 
+// Only the next id changes, and only to rise to `first_free`.
+pub spec fn retires(before: Tables, after: Tables, first_free: Id) -> Bool {
+  before.next_id() is some(earlier)
+    and after.next_id() is some(next)
+    and next == max(earlier, first_free)
+    and (every id: Id { after.entry(id) == before.entry(id) })
+    and every parent: Id {
+      every name: Name { after.child(parent, name) == before.child(parent, name) }
+    }
+}
+
 pub spec fn Tables.is_listed(self, parent: Id, entry: Entry) -> Bool {
   @child(parent, entry.name) == entry
 }

@@ -156,6 +156,27 @@ pub proof fn creating_keeps_sound(before: Tables, allocated: Tables, after: Tabl
   }
 }
 
+// A restore starts from the checkpoint's tree, and retires the ids below today's next one. That
+// leaves just the checkpoint's entries, in a sound tree that won't give out an id from either
+// again.
+pub proof fn restoring_is_safe(today: Tables, kept: Tables, after: Tables, first_free: Id) {
+  require is_sound(kept), today.next_id() == first_free, records.retires(kept, after, first_free)
+  claim is_sound(after)
+  claim every id: Id { after.entry(id) == kept.entry(id) }
+  claim every id: Id {
+    is_given(after, id) == (is_given(today, id) or is_given(kept, id))
+  }
+
+  prove every id: Id {
+    every route: Route {
+      if is_at(kept, route.names, id) { is_reachable(after, id) }
+    }
+  } by {
+    paths_survive_growth(kept, after, route.names, id)
+    reaches(after, route.names, id)
+  }
+}
+
 // This gives the prover the path that `is_reachable` asks for.
 pub proof fn reaches(tree: Tables, path: [Name], id: Id) {
   claim if is_at(tree, path, id) { is_reachable(tree, id) }
