@@ -171,9 +171,6 @@ pub proof fn restoring_is_safe(today: Tables, kept: Tables, after: Tables, first
     every route: Route {
       if is_at(kept, route.names, id) { is_reachable(after, id) }
     }
-  } by {
-    paths_survive_growth(kept, after, route.names, id)
-    reaches(after, route.names, id)
   }
 }
 
