@@ -182,7 +182,11 @@ fn open_forest(folder: io.Folder, head: Head) -> Forest {
 }
 
 // Returns the tree as it was last committed. Later changes don't show in it, and don't wait for it.
-pub fn snapshot(path: Path) -> BTree { snapshot_forest(path).today }
+pub fn snapshot(path: Path) -> BTree {
+  claim io.Folder.open_to_read.calls.size <= 1
+
+  snapshot_forest(path).today
+}
 
 // The same, with the checkpoints that there were then.
 pub fn snapshot_forest(path: Path) -> Forest {
@@ -204,7 +208,9 @@ pub fn snapshot_forest(path: Path) -> Forest {
 
 // Commits all that `apply` does to the tree, or nothing if `apply` fails.
 pub fn change<R: Owned, E>(path: Path, apply: fn(edit BTree) -> R fails E) -> R {
-  claim if succeeds { change_forest returned _ } except [apply]
+  claim if succeeds { commit returned _ } except [apply]
+  claim io.Folder.open_to_edit.calls.size <= 1 except [apply]
+  claim never uses files except [files.read, change_forest]
 
   change_forest(path, (edit trees) => apply(edit trees.today))
 }
