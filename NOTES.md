@@ -59,5 +59,5 @@
   that's forgotten and used again is listed as the newest.
 - `checkpoint` and `restore` take about as long as a move, and checkpoints don't slow other changes.
   A checkpoint needs room only for what was changed, even after a compaction.
-- A damaged checkpoint is damage to the store: `check` and `compact` exit with 3. `restore` doesn't
-  verify the tree that it brings back.
+- A damaged checkpoint is damage to the store: `check` and `compact` exit with 3, and so may the
+  `forget` of another. `restore` doesn't verify the tree that it brings back.

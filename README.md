@@ -2,6 +2,7 @@
 
 A storage engine for a made-up tree of folders and files, with a command that drives it. It moves a
 subtree of any size in one step, refuses cycles and duplicate names, and survives being killed.
+Checkpoints let you review a reorganization and take it back.
 
 Build it with `stet build -o tmp/subtree`, and put tmp/ on your PATH. `demo` below is the folder
 that holds the store.
@@ -30,7 +31,12 @@ that holds the store.
 | `move ENTRY FOLDER [--as NAME]` | Moves the entry, and all beneath it, into the folder |
 | `delete [-r] ENTRY` | Deletes a file or an empty folder, or with `-r` a whole subtree |
 | `batch [--require-end]` | Makes the changes on standard input, all or nothing. Each is a line, quoted as in a shell |
-| `check` | Reads the whole store, and reports any damage |
+| `checkpoint NAME` | Keeps today's tree under a name that no other checkpoint has |
+| `checkpoints` | Prints their names, oldest first |
+| `diff NAME [OTHER]` | Prints what differs from checkpoint NAME to today's tree, or to checkpoint OTHER |
+| `restore NAME` | Makes today's tree just what the checkpoint has |
+| `forget NAME` | Removes the checkpoint |
+| `check` | Reads the whole store, with its checkpoints, and reports any damage. It counts today's entries |
 | `compact` | Reclaims unused space now. That also happens by itself |
 
 Refer to an entry by its path (`/a/b`), by its id (`@7`), or by a path from an id (`@7/b`).
@@ -56,6 +62,33 @@ A copy that's made that way is a store of its own, even with hard links (`cp -al
 to a store that shares its data takes the time and the room of a compaction. If there isn't room, it
 fails with exit code 3, and every copy's tree is as it was.
 
+## Checkpoints
+Make one before a batch, to see what the batch did and to take it back. `find`, `list` and `search`
+take `--at NAME`, and then answer as they would have when that checkpoint was made.
+
+    $ subtree demo checkpoint before
+    $ printf '%s\n' 'move /older/v1 /old' 'delete -r /old/v1/lib' 'mkdir /new' | subtree demo batch
+    @6
+    $ subtree demo diff before
+    moved	@1	folder	/older/v1	/old/v1
+    deleted	@2	folder	/older/v1/lib
+    deleted	@3	file	/older/v1/lib/read me
+    added	@6	folder	/new
+    $ subtree demo restore before
+    $ subtree demo mkdir /new
+    @7
+
+`diff` matches entries by id, and prints them in that order. An entry is `moved` if its own name or
+its parent's id differs, so one that was only carried along has no line.
+
+`restore` brings entries back with their old ids, and never lets an id be given out again. It keeps
+every checkpoint, so you can go forward again, but changes that no checkpoint has are lost.
+`checkpoint`, `restore` and `forget` are changes like any other, except that a batch can't have
+them. A copy of the store starts with the same checkpoints, and then keeps its own.
+
+A store from before there were checkpoints opens as it is. Once this version has changed or
+compacted it, earlier versions can't read its head, and call it damaged.
+
 ## How it works
 Each entry's record has its parent's id and its own name, and an index maps a parent and a name to
 a child (src/records.stet). A move rewrites one record and its index key, whatever is beneath it.
@@ -68,16 +101,26 @@ copies the live nodes to `data.N+1`. A data file that has another hard link is o
 writes the whole tree to `data.N+1` instead. Writers take turns, and readers see a snapshot without
 waiting.
 
+No node is overwritten, so a checkpoint is just the root that the tree had, kept by name in a second
+B+ tree (src/forest.stet). The trees share the nodes that no change has touched, and a compaction
+copies each of those once. `diff` skips the nodes that two trees share, and `check` verifies each
+checkpoint where it differs from the one before. With checkpoints, the amount of garbage is an
+estimate, so a compaction may come early, but never late (src/usage.stet).
+
 On one machine, a million entries took 75 MB. Loading them took 2 s and 370 MB of memory, since a
 batch is held in memory until it commits. A move took under 10 ms, and a compaction 0.14 s. A move
 or a rename reads each folder above its destination, which takes about 3 ms at a depth of 10,000.
+At a million entries, `checkpoint` and `restore` took as long as a move, and a hundred checkpoints,
+one move apart, added 4% to the compacted store. `forget` reads the branches of all the other trees,
+which took 4 ms there. `check` took 1.6 s, where the tree alone took 0.5 s.
 
 ## What's proved, and what's tested
 ### Proved of the tree, whatever its size and shape
 A tree is *sound* if its index agrees with its records, and each entry is in a folder, can be
 reached from the root, and has an id that was given out (src/tree_laws.stet). So it has no cycle,
 and no two siblings share a name. An empty tree is sound. Starting from any sound tree:
-- Every change and every batch that succeeds leaves a sound tree. Nothing else writes to it.
+- Every change and every batch that succeeds leaves a sound tree. Nothing else writes to it, but
+  `restore`.
 - A move or a rename is refused just when the entry or the folder isn't there, the entry is the
   root, the folder is the entry or is beneath it, or another entry there has the name. Otherwise all
   that was beneath the entry is at its new path, nothing is at the old one (unless they're the
@@ -98,6 +141,19 @@ Where those proofs stop:
 - They let any change end with a failed read or a report of damage, and don't rule out a panic or a
   loop that never ends. That a valid change goes through is only tested.
 - They begin once a command has been parsed and passed to its function in src/tree.stet.
+
+### Proved of checkpoints (src/forest.stet)
+- `checkpoint` is refused just when the name is taken. Otherwise it saves today's root under that
+  name. `forget` is refused just when the name isn't there, and otherwise removes it. Neither
+  touches another checkpoint or today's tree, and `restore` touches no checkpoint.
+- `restore` reads the next id, switches to the root that's saved under the name, and then only
+  raises that tree's next id to the one that it read. If the checkpoint is sound, those steps leave
+  a sound tree with just its entries, in which every id that was given out stays used up.
+
+These too assume that the B+ tree answers as a map does, and allow a failed read or a report of
+damage. They stop at the roots. That a root goes on showing the same tree, through later changes,
+compactions and kills, is only tested. So is that the steps of `restore` act on today's tree, and
+that each command calls its function.
 
 ### Proved of the order of the file operations (src/store.stet)
 - A commit syncs its nodes before it saves a head with the new root, and only succeeds once that's
@@ -129,6 +185,10 @@ option, how a line is split into words, and which fault is reported are only tes
 - The B+ tree, and that a compaction copies all of it.
 - Parsing, printing, which reason a refusal gives, and `list`, `search` and `check`. Every kind of
   change is also compared with a model that stores whole paths.
+- `diff`, `--at` and the order of `checkpoints`, which are compared with a model that copies the
+  whole tree, as are `restore` and `forget`. Real kills are in test/checkpoints.py.
+- The room that checkpoints take, and that it's reclaimed. That `check` finds in a checkpoint what
+  it would in today's tree.
 - That damage is reported: flipped bits, short or missing files, values that can't be decoded, and
   records or an index with a loop in them.
 - That a command keeps to one store while another takes its name, and that files keep their

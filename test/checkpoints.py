@@ -1,6 +1,6 @@
 #!/usr/bin/env python3
-# Kills the built program, $PROGRAM, at random moments as it makes, restores and forgets checkpoints,
-# changes the tree and compacts it. Now and then it goes on in a hard-linked copy.
+# Kills the built program, $PROGRAM, at random moments as it makes, restores and forgets
+# checkpoints, and compacts the store. Now and then it goes on in a hard-linked copy.
 import os
 import random
 import subprocess
