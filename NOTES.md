@@ -1,15 +1,20 @@
 # Notes
 
 ## Open questions about the spec
-- May `checkpoint` and `restore` set off a compaction? Today they do, like any other change, so that
-  room is reclaimed as soon as it can be. That one run then takes longer than a usual move.
+- What should `undelete` do if another entry has taken the name in that folder? The ticket doesn't
+  say, and rules 2 and 12 leave no room for both. Today it's refused, after the ticket's four
+  refusals, and works once the other entry is renamed or moved.
+- What should `undelete` do with a folder that was moved out before the delete, and has lost entries
+  since? By rule 12 the folder stays where it is. Today it also stays as it is, since deleting from
+  it was later work too. What it has lost can be brought back by an `undelete` of its own.
 
 ## Rules that must always hold
 1. No folder is ever inside itself: every entry can be reached from the root.
 2. No two entries in a folder have the same name.
 3. A change that's refused changes nothing.
 4. After a move, everything beneath the folder is at its new path, and nothing is at the old one.
-5. An entry keeps its id for life, and no other entry ever gets that id, whatever is restored.
+5. An entry keeps its id for life, and no other entry ever gets that id, whatever is restored or
+   undeleted.
 6. Whenever the process is killed, even during recovery, the store reopens wholly before or wholly
    after the interrupted change, and every confirmed change is still there.
 7. Damaged data is reported, and is never passed off as the tree.
@@ -18,9 +23,12 @@
 9. With `--require-end`, a script that's cut off at any byte before the newline of its `end` line
    changes nothing.
 10. Until it's forgotten, a checkpoint shows exactly the tree that it was made from, whatever is
-    changed, restored, compacted or killed.
+    changed, restored, undeleted, compacted or killed.
 11. After `restore NAME`, every entry is where that checkpoint has it, with the same id, and there
     are no others.
+12. Every entry that today's tree had before an `undelete` has the same id and path after it.
+13. A `delete -r`, made straight after a checkpoint, is wholly taken back by an `undelete` of that
+    entry: `diff` then prints nothing.
 
 ## Other rules
 - A file has no contents. It's just an entry that can't have children.
@@ -59,5 +67,10 @@
   that's forgotten and used again is listed as the newest.
 - `checkpoint` and `restore` take about as long as a move, and checkpoints don't slow other changes.
   A checkpoint needs room only for what was changed, even after a compaction.
+- `checkpoint`, `restore` and `undelete` may set off a compaction, like any other change. That one
+  run then takes longer.
+- Apart from that, the time of an `undelete` depends on the size of the subtree in the checkpoint,
+  even if it's refused, and not on that of the store.
+- The root is in every tree, so an `undelete` of it is refused with "still exists".
 - A damaged checkpoint is damage to the store: `check` and `compact` exit with 3, and so may the
-  `forget` of another. `restore` doesn't verify the tree that it brings back.
+  `forget` of another. `restore` and `undelete` don't verify that what they bring back is sound.
