@@ -22,9 +22,11 @@ pub type Command =
   | checkpoints  // print the checkpoints' names, oldest first
   | diff(name: Name, other: Name?)  // print what differs from a checkpoint to today, or to another
   | restore(name: Name)  // make today's tree what this checkpoint has
+  // bring back an entry that this checkpoint has, with what was beneath it
+  | undelete(name: Name, entry: Address)
   | forget(name: Name)  // remove this checkpoint
-  | check  // read the whole store, and report any damage
-  | compact  // reclaim unused space now, without waiting for that to happen by itself
+  | check               // read the whole store, and report any damage
+  | compact             // reclaim unused space now, without waiting for that to happen by itself
 
 pub data Viewing {
   at: Name?,  // look in this checkpoint, and not in today's tree

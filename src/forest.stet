@@ -5,9 +5,10 @@
 import bytes { Bytes }
 import io
 import ./btree { BTree, Contents, acts_as_map }
-import ./entries { Name }
+import ./entries { Address, Entry, Name }
 import ./nodes { Damaged, Extent }
 import ./records
+import ./tree
 import ./usage { Usage }
 
 pub type Refusal = missing(Name) | name_taken(Name)
@@ -168,6 +169,27 @@ pub fn Forest.restore(edit self, name: Name) {
   @today.switch_to(root)
   records.retire_ids(edit @today, first_free)
   @usage = @usage.after_restore(size_of(root))
+}
+
+// Puts an entry that a checkpoint has back in today's tree, with what was beneath it, and returns
+// it. Today's tree mustn't have changes that are still to be written.
+pub fn Forest.undelete(edit self, name: Name, address: Address) -> Entry {
+  subtree = @read_subtree(name, address)
+  tree.put_back(edit @today, subtree)
+  subtree.top
+}
+
+// Today's tree lends its file to the checkpoint, and is switched back even after a failure.
+fn Forest.read_subtree(edit self, name: Name, address: Address) -> tree.Subtree {
+  todays_root = @today.saved_root()
+  @today.switch_to(@find(name).root)
+  subtree = tree.read_subtree(edit @today, address) catch e {
+    @today.switch_to(todays_root)
+    fail e
+  }
+
+  @today.switch_to(todays_root)
+  subtree
 }
 
 // Removes a checkpoint. Only a walk over the other trees can tell how much room that frees.

@@ -23,14 +23,16 @@ data Options { store: cli.File, command: Command }
 Options is cli.Cli { store as "STORE", command as "COMMAND" }
 
 // There's no way to change the tree or the files but through the functions that have the proofs.
-claim never uses BTree.put except [commands.apply, Forest.save, records.retire_ids]
+claim never uses BTree.put except [commands.apply, Forest.save, records.retire_ids, tree.put_back]
 claim never uses BTree.remove except [commands.apply, Forest.forget]
 claim never uses records.retire_ids except [Forest.restore]
+claim never uses tree.put_back except [Forest.undelete]
 
 claim never uses BTree.switch_to except [
   Forest.restore,
   Forest.write_all,
-  open_tree,  // This and the next two only read.
+  Forest.read_subtree,  // This and the next three only read.
+  open_tree,
   print_differences,
   check_store,
 ]
@@ -108,6 +110,20 @@ fn run_batch(store_path: Path, require_end: Bool) {
   for id in created { Console.print("@{id}") }
 }
 
+// The path is looked up under the lock, since the next change may move the entry.
+fn undelete(store_path: Path, name: Name, address: Address) {
+  claim before store.commit(_, _, _) { Forest.undelete returned _ }
+  claim before Console.print(_) { store.change_forest returned _ }
+  claim if succeeds { store.change_forest returned _ }
+
+  (entry, path) = store.change_forest(store_path, (edit trees) => {
+    top = trees.undelete(name, address)
+    (top, tree.path_of(edit trees.today, top.id))
+  })
+
+  print_entry(entry.id, entry.kind, path)
+}
+
 fn list_checkpoints(store_path: Path) {
   var trees = store.snapshot_forest(store_path)
   for checkpoint in trees.checkpoints() { Console.print(checkpoint.name) }
@@ -181,6 +197,7 @@ fn run(store_path: Path, command: Command) {
     :checkpoints => list_checkpoints(store_path)
     :diff(name, other) => print_differences(store_path, name, other)
     :restore(name) => store.change_forest(store_path, (edit trees) => trees.restore(name))
+    :undelete(name, entry) => undelete(store_path, name, entry)
     :forget(name) => store.change_forest(store_path, (edit trees) => trees.forget(name))
     :check => check_store(store_path)
     :compact => store.compact(store_path)

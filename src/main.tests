@@ -392,6 +392,7 @@ test "whichever file a store loses, every command reports damage" with scenarios
     "checkpoints",
     "diff x",
     "restore x",
+    "undelete x /a",
     "forget x",
   )
   with_sample(() => {
@@ -512,8 +513,16 @@ test "naming a checkpoint that isn't there is refused" with scenarios {
   with_sample(() => {
     if each(true, false) { _ = output_of("checkpoint other") }
     for command in [
-      "find / --at x", "list / --at x", "list -r / --at x", "search / f --at x", "restore x",
-      "forget x", "diff x", "diff x x",
+      "find / --at x",
+      "list / --at x",
+      "list -r / --at x",
+      "search / f --at x",
+      "restore x",
+      "forget x",
+      "diff x",
+      "diff x x",
+      "undelete x /a",
+      "undelete x /nowhere",
     ] {
       expect_refusal(command, "there's no checkpoint named x")
     }
@@ -523,7 +532,9 @@ test "naming a checkpoint that isn't there is refused" with scenarios {
 test "a batch takes no command about checkpoints" with scenarios {
   with_sample(() => {
     _ = output_of("checkpoint x")
-    for line in ["checkpoint y", "checkpoints", "diff x", "restore x", "forget x"] {
+    for line in [
+      "checkpoint y", "checkpoints", "diff x", "restore x", "forget x", "undelete x /a",
+    ] {
       message = "line 1: a batch takes only mkdir, create, rename, move and delete"
       expect_refusal("batch", message, "{line}\n")
     }
@@ -710,7 +721,7 @@ test "check counts today's entries, and reports damage that only a checkpoint ha
     data[12288 + 20] ^= 1
     scenarios.write_file("s/data.1", data)
     expect output_of("list /") == "@4\tfolder\t/c\n"
-    for command in ["list / --at x", "diff x", "restore x", "compact"] {
+    for command in ["list / --at x", "diff x", "restore x", "undelete x /a", "compact"] {
       expect run_command("s {command}").exit_code == 3
     }
 
@@ -728,6 +739,109 @@ test "whatever fails, a shared store's checkpoints are changed whole or not at a
     reads: List<Text> = ["s checkpoints", "s diff x", "b checkpoints", "b diff x", "b check"]
     check_all_or_nothing(command, reads: reads, ignored_files: ["b/data.1"])
     expect output_of("checkpoints") == "x\n" and output_of("diff x") == "added\t@5\tfolder\t/d\n"
+  })
+}
+
+test "a deleted folder comes back to its parent, and later work is kept" with scenarios {
+  scenarios.run(main, autostart: false, () => {
+    _ = output_of("init")
+    setup = """
+      mkdir /src
+      mkdir /src/lib
+      create /src/lib/a
+      mkdir /src/lib/deep
+      create /src/lib/deep/b
+      create /src/main
+      create /src/junk
+
+      """
+    expect output_of("batch", setup) == "@1\n@2\n@3\n@4\n@5\n@6\n@7\n"
+    expect output_of("checkpoint monday") == ""
+
+    later_work = """
+      delete -r /src/lib
+      delete /src/junk
+      rename /src app
+      mkdir /src
+      move /app/main /src
+
+      """
+    expect output_of("batch", later_work) == "@8\n"
+    expect_refusal("undelete monday @4", "the entry's parent is gone: it was in @2")
+    expect_refusal("undelete monday /src/main", "@6 still exists")
+    expect output_of("undelete monday /src/lib") == "@2\tfolder\t/app/lib\n"
+    expect output_of("list -r /") == """
+      @1\tfolder\t/app
+      @2\tfolder\t/app/lib
+      @3\tfile\t/app/lib/a
+      @4\tfolder\t/app/lib/deep
+      @5\tfile\t/app/lib/deep/b
+      @8\tfolder\t/src
+      @6\tfile\t/src/main
+
+      """
+  })
+}
+
+test "an undelete takes back a whole delete, and uses up no id" with scenarios {
+  address = each("/a", "/a/b", "@1/b/f", "@4")
+  with_sample(() => {
+    before = output_of("list -r /") + output_of("checkpoint x")
+    found = output_of("find {address}") + output_of("delete -r {address}")
+    if each(true, false) { _ = output_of("compact") }
+
+    expect output_of("undelete x {address}") == found
+    expect output_of("diff x") == "" and output_of("list -r /") == before
+    expect output_of("mkdir /d") == "@5\n" and output_of("list -r / --at x") == before
+  })
+}
+
+test "an undelete gives the first of its reasons to refuse" with scenarios {
+  with_sample(() => {
+    _ = output_of("checkpoint x")
+    _ = output_of("batch", "move /a/b/f /c\ndelete -r /a\nmkdir /a\nmkdir /a/b\n")
+
+    expect_refusal("undelete x /c/f", "/c/f doesn't exist")
+    expect_refusal("undelete x @5", "@5 doesn't exist")
+    expect_refusal("undelete x /", "@0 still exists")
+    expect_refusal("undelete x /c", "@4 still exists")
+    expect_refusal("undelete x /a/b/f", "@3 still exists")
+    expect_refusal("undelete x /a/b", "the entry's parent is gone: it was in @1")
+    expect_refusal("undelete x /a", "the folder already has an entry named a")
+
+    expect output_of("rename /a new") == "" and output_of("undelete x /a") == "@1\tfolder\t/a\n"
+  })
+}
+
+test "an undelete leaves a folder that was moved out as it is now" with scenarios {
+  with_sample(() => {
+    _ = output_of("create /a/g") + output_of("checkpoint x")
+    _ = output_of("batch", "move /a/b /c\ndelete /c/b/f\ndelete -r /a\n")
+
+    expect output_of("undelete x /a") == "@1\tfolder\t/a\n"
+    expect output_of("list -r /")
+      == "@1\tfolder\t/a\n@5\tfile\t/a/g\n@4\tfolder\t/c\n@2\tfolder\t/c/b\n"
+    expect output_of("undelete x /a/b/f") == "@3\tfile\t/c/b/f\n"
+    expect output_of("check") == "ok: 5 entries\n"
+  })
+}
+
+test "an entry can come back beneath a folder that it used to hold" with scenarios {
+  with_sample(() => {
+    _ = output_of("mkdir /a/b/d") + output_of("checkpoint x")
+    _ = output_of("batch", "move /a/b/d /\nmove /a /d\ndelete -r /d/a/b\n")
+    expect output_of("undelete x /a/b") == "@2\tfolder\t/d/a/b\n"
+    expect output_of("list -r /d") == "@1\tfolder\t/d/a\n@2\tfolder\t/d/a/b\n@3\tfile\t/d/a/b/f\n"
+    expect output_of("check") == "ok: 5 entries\n"
+  })
+}
+
+test "what a restore took away can be undeleted from a later checkpoint" with scenarios {
+  with_sample(() => {
+    _ = output_of("checkpoint x") + output_of("mkdir /c/d") + output_of("checkpoint y")
+    _ = output_of("restore x")
+    expect output_of("undelete y /c/d") == "@5\tfolder\t/c/d\n"
+    expect output_of("mkdir /e") == "@6\n" and output_of("check") == "ok: 6 entries\n"
   })
 }
 

@@ -19,6 +19,8 @@ pub type Refusal =
   | inside_itself
   | is_root
   | not_empty(Address)
+  | still_exists(Id)
+  | parent_gone(Id)
 
 pub fn Refusal.message(self) -> Text {
   match self {
@@ -29,6 +31,8 @@ pub fn Refusal.message(self) -> Text {
     :inside_itself => "a folder can't be moved inside itself"
     :is_root => "the root can't be moved, renamed or deleted"
     :not_empty(address) => "{address} isn't empty (-r deletes what's in it too)"
+    :still_exists(id) => "@{id} still exists"
+    :parent_gone(parent) => "the entry's parent is gone: it was in @{parent}"
   }
 }
 
@@ -350,4 +354,39 @@ pub fn delete(edit db: BTree, address: Address, is_recursive: Bool) {
   }
 
   records.remove(edit db, entry)
+}
+
+// An entry and all that's beneath it, with each folder ahead of what's in it.
+pub data Subtree { top: Entry, beneath: List<Entry> }
+
+// Reads a subtree from a checkpoint, to be put back in today's tree.
+pub fn read_subtree(edit db: BTree, address: Address) -> Subtree {
+  id = resolve(edit db, address).id
+  if id == root { fail Refusal.still_exists(root) }
+
+  top = existing_entry(edit db, id)
+  var walk = Walk(edit db, id), beneath = List<Entry>()
+  while walk.next(edit db) is some(entry) { beneath.push(entry) }
+  Subtree { top, beneath }
+}
+
+// Adds a subtree that was deleted. An entry that was moved out of it first is left as it is now,
+// so only the folders that come back are filled.
+pub fn put_back(edit db: BTree, subtree: Subtree) {
+  top = subtree.top
+  if records.entry(edit db, top.id) is not none { fail Refusal.still_exists(top.id) }
+  if top.parent != root and records.entry(edit db, top.parent)?.kind != :folder {
+    fail Refusal.parent_gone(top.parent)
+  }
+
+  if records.child(edit db, top.parent, top.name) is not none { fail Refusal.name_taken(top.name) }
+
+  records.add(edit db, top)
+  var brought_back = Set.of([top.id])
+  for entry in subtree.beneath {
+    if brought_back.has(entry.parent) and records.entry(edit db, entry.id) is none {
+      records.add(edit db, entry)
+      brought_back.add(entry.id)
+    }
+  }
 }
