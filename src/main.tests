@@ -845,6 +845,29 @@ test "what a restore took away can be undeleted from a later checkpoint" with sc
   })
 }
 
+test "whatever fails, a subtree is undeleted whole or not at all" with scenarios {
+  with_sample(() => {
+    _ = output_of("checkpoint x") + output_of("batch", "delete -r /a\nmkdir /d\n")
+    check_all_or_nothing("s undelete x /a", reads: ["s list -r /", "s list -r / --at x", "s check"])
+  })
+}
+
+test "an undelete can run beside any change that it depends on" with scenarios {
+  other = each(
+    "s undelete x /a/b",
+    "s undelete x /a/b/f",
+    "s mkdir /a/b",
+    "s move /a /c",
+    "s delete /a",
+    "s forget x",
+    "s compact",
+  )
+  with_sample(() => {
+    _ = output_of("checkpoint x") + output_of("delete -r /a/b")
+    check_concurrent("s undelete x /a/b", other, reads: ["s list -r /", "s check"])
+  })
+}
+
 // A model of checkpoints, in which each is a whole copy of the tree.
 data Placed { kind: Kind, parent: Id, name: Text }
 type Plain { entries: Map<Id, Placed> = Map() }
@@ -889,6 +912,13 @@ fn Plain.diff(self, other: Plain, last_id: Id) -> Text {
   lines
 }
 
+// Whether it's `top`, or is beneath it, and `today` has neither it nor a folder between the two.
+fn Plain.comes_back(self, id: Id, top: Id, today: Plain) -> Bool {
+  id != 0
+    and not today.entries.has(id)
+    and (id == top or @comes_back(@entries[id].parent, top, today))
+}
+
 // With few names, steps often collide. The long one makes the B-trees split and merge their nodes.
 type Word = a | b | long
 
@@ -902,6 +932,7 @@ type Step =
   | delete(u8)
   | checkpoint(Word)
   | restore(Word)
+  | undelete(Word, u8)
   | forget(Word)
   | compact
   | link_copy
@@ -910,6 +941,40 @@ fn expect_outcome(command: Str, is_allowed: Bool, printed: Str = "") -> Bool {
   outcome = run_command("s {command}")
   expect (outcome.exit_code, outcome.stdout[..]) == if is_allowed { (0, printed) } else { (1, "") }
   is_allowed
+}
+
+fn Model.undelete(edit self, name: Str, choice: u8) {
+  kept = copy (@kept.get(name) else Plain {})
+  before = copy @today
+
+  // Half of the choices go to the entries that are gone, or few undeletes would be allowed.
+  gone = kept.entries.keys().filter(id => not before.entries.has(id))
+  top = if choice < 128 and gone.size > 0 {
+    gone[Int(choice) % gone.size]
+  } else {
+    kept.pick(choice)
+  }
+
+  command = "undelete {name} {if choice % 2 == 0 { "@{top}" } else { "{kept.path(top)}/" }}"
+
+  is_allowed = gone.has(top)
+    and kept.entries.get(top) is some(entry)
+    and (entry.parent == 0 or before.entries.has(entry.parent))
+    and before.has_room(top, entry.parent, entry.name)
+  if not is_allowed {
+    _ = expect_outcome(command, false)
+    return
+  }
+
+  for id, placed in kept.entries {
+    if kept.comes_back(id, top, before) { @today.entries[id] = placed }
+  }
+
+  _ = expect_outcome(command, true, "@{top}\t{kept.entries[top].kind.name}\t{@today.path(top)}\n")
+
+  // Later work is kept.
+  listed = output_of("list -r /")
+  expect before.listing().lines().all(line => listed.contains("{line}\n"))
 }
 
 fn Model.take_step(edit self, step: Step) {
@@ -943,6 +1008,7 @@ fn Model.take_step(edit self, step: Step) {
       name = word.spelled()
       if expect_outcome("restore {name}", @kept.has(name)) { @today = @kept[name] }
     }
+    :undelete(word, choice) => @undelete(word.spelled(), choice)
     :forget(word) => {
       name = word.spelled()
       if expect_outcome("forget {name}", @kept.has(name)) { @kept.retain((one, _) => one != name) }
@@ -996,6 +1062,31 @@ test "checkpoints of a tree that grows large agree with whole copies of it" with
       })
 
       if round % 20 == 0 { model.expect_agreement() }
+    }
+  })
+}
+
+test "undeletes after moves and deletes agree with whole copies of the tree" with scenarios {
+  var rng = random.new(each(1..=10)), model = Model {}
+  scenarios.run(main, autostart: false, () => {
+    _ = output_of("init")
+    for _ in 0..60 {
+      kind: Kind = if rng.below(5) == 0 { :file } else { :folder }
+      model.take_step(:create(u8(rng.below(256)), Word.all[rng.below(3)], kind))
+    }
+
+    model.take_step(:checkpoint(:a))
+    for round in 1..=100 {
+      (first, second) = (u8(rng.below(256)), u8(rng.below(256)))
+      word = Word.all[rng.below(3)]
+      model.take_step(match rng.below(10) {
+        0 => :create(first, word, :folder)
+        1 => :delete(first)
+        2..=4 => :move(first, second, word)
+        else => :undelete(:a, first)
+      })
+
+      if round % 10 == 0 { model.expect_agreement() }
     }
   })
 }
