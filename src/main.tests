@@ -1067,7 +1067,7 @@ test "checkpoints of a tree that grows large agree with whole copies of it" with
 }
 
 test "undeletes after moves and deletes agree with whole copies of the tree" with scenarios {
-  var rng = random.new(each(1..=10)), model = Model {}
+  var rng = random.new(each(1..=5)), model = Model {}
   scenarios.run(main, autostart: false, () => {
     _ = output_of("init")
     for _ in 0..60 {
@@ -1076,17 +1076,18 @@ test "undeletes after moves and deletes agree with whole copies of the tree" wit
     }
 
     model.take_step(:checkpoint(:a))
-    for round in 1..=100 {
-      (first, second) = (u8(rng.below(256)), u8(rng.below(256)))
-      word = Word.all[rng.below(3)]
-      model.take_step(match rng.below(10) {
-        0 => :create(first, word, :folder)
-        1 => :delete(first)
-        2..=4 => :move(first, second, word)
-        else => :undelete(:a, first)
-      })
+    for _ in 0..20 {
+      // Starting afresh keeps the tree large, so that folders are often moved out and then pruned.
+      model.take_step(:restore(:a))
+      for _ in 0..8 {
+        (first, second) = (u8(rng.below(256)), u8(rng.below(256)))
+        model.take_step(:move(first, second, Word.all[rng.below(3)]))
+      }
 
-      if round % 10 == 0 { model.expect_agreement() }
+      for _ in 0..5 { model.take_step(:delete(u8(rng.below(256)))) }
+      for word in Word.all { model.take_step(:create(u8(rng.below(256)), word, :file)) }
+      for _ in 0..8 { model.take_step(:undelete(:a, u8(rng.below(256)))) }
+      model.expect_agreement()
     }
   })
 }
