@@ -60,6 +60,17 @@ for command in "checkpoint small" "restore c0" "checkpoint large" "restore small
 done
 same "$("$PROGRAM" kept check)" "ok: 10,100 entries"
 
+# All of the million files come back, apart from those that were moved out. A few write a few nodes.
+cp -a kept undeleted
+same "$("$PROGRAM" undeleted undelete c0 /other)" "$(printf '@2\tfolder\t/other')"
+same "$("$PROGRAM" undeleted diff c0 | cut -f1 | uniq -c | tr -d ' ')" 100moved
+same "$("$PROGRAM" undeleted check)" "ok: 1,010,102 entries"
+"$PROGRAM" undeleted delete -r /other/top/d7/e7
+before=$(stored_bytes undeleted)
+"$PROGRAM" undeleted undelete c0 /other/top/d7/e7 > /dev/null
+at_most $(($(stored_bytes undeleted) - before)) 65536
+same "$("$PROGRAM" undeleted list /other/top/d7/e7 | grep -c '')" 100
+
 # Forgetting them gives the space back.
 for name in $("$PROGRAM" kept checkpoints | grep -v small); do "$PROGRAM" kept forget "$name"; done
 at_most "$(stored_bytes kept)" $((alone / 20))
@@ -89,6 +100,8 @@ same "$("$PROGRAM" deep diff chain | cut -f1,2,5)" "$(printf 'moved\t@100001\t/h
 same "$("$PROGRAM" deep find @200000 | cut -f3 | cut -c1-9)" /half/d/d
 "$PROGRAM" deep delete -r /d
 same "$("$PROGRAM" deep check)" "ok: 100,000 entries"
+same "$("$PROGRAM" deep undelete chain /d)" "$(printf '@1\tfolder\t/d')"
+same "$("$PROGRAM" deep diff chain | cut -f1,2,5)" "$(printf 'moved\t@100001\t/half')"
 
 # A name that's far larger than a node.
 name=$(head -c 100000 /dev/zero | tr '\0' x)
