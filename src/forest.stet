@@ -174,6 +174,19 @@ pub fn Forest.restore(edit self, name: Name) {
 // Puts an entry that a checkpoint has back in today's tree, with what was beneath it, and returns
 // it. Today's tree mustn't have changes that are still to be written.
 pub fn Forest.undelete(edit self, name: Name, address: Address) -> Entry {
+  claim @catalog.writes == old @catalog.writes
+
+  // What's read from the checkpoint is what's put back, and nothing else is written.
+  claim before tree.put_back(_, given) {
+    last Forest.read_subtree(_, name, address) returned found and given == found
+  }
+
+  claim if succeeds {
+    last tree.put_back(_, given) returned _ and result == given.top
+  }
+
+  claim never uses BTree.put except [tree.put_back]
+
   subtree = @read_subtree(name, address)
   tree.put_back(edit @today, subtree)
   subtree.top
@@ -181,6 +194,15 @@ pub fn Forest.undelete(edit self, name: Name, address: Address) -> Entry {
 
 // Today's tree lends its file to the checkpoint, and is switched back even after a failure.
 fn Forest.read_subtree(edit self, name: Name, address: Address) -> tree.Subtree {
+  claim @catalog.writes == old @catalog.writes
+  claim @today.saved_root() == (old self).today.saved_root()
+  claim before tree.read_subtree(db, given) {
+    last Forest.find(_, name) returned found and db.saved_root() == found.root and given == address
+  }
+
+  claim if succeeds { last tree.read_subtree returned found and result == found }
+  claim BTree.put never called and BTree.remove never called
+
   todays_root = @today.saved_root()
   @today.switch_to(@find(name).root)
   subtree = tree.read_subtree(edit @today, address) catch e {

@@ -9,6 +9,9 @@ import ./records { Tables, lists_truly, tables }
 import ./tree_laws {
   follow, has_created, is_folder, is_sound, locate, locate_entry, locate_folder, starts_sound,
 }
+import ./undelete_laws {
+  can_offer, has_room_for, has_undeleted, is_reading, is_subtree, is_undeleting, keeps_paths,
+}
 import ./walk { Walk }
 
 pub type Refusal =
@@ -361,18 +364,62 @@ pub data Subtree { top: Entry, beneath: List<Entry> }
 
 // Reads a subtree from a checkpoint, to be put back in today's tree.
 pub fn read_subtree(edit db: BTree, address: Address) -> Subtree {
+  claim db.writes == old db.writes
+  claim every saved: Contents {
+    kept = tables(db, saved)
+    if starts_sound(db, saved) and lists_truly(saved) {
+      if locate_entry(kept, address) is some(top) {
+        not fails Refusal(_) and (if succeeds { result.top == top and is_subtree(kept, result) })
+      } else {
+        fails
+      }
+    }
+  }
+
   id = resolve(edit db, address).id
   if id == root { fail Refusal.still_exists(root) }
 
   top = existing_entry(edit db, id)
   var walk = Walk(edit db, id), beneath = List<Entry>()
-  while walk.next(edit db) is some(entry) { beneath.push(entry) }
+  while walk.next(edit db) is some(entry) {
+    invariant db.writes == old db.writes
+    invariant every saved: Contents {
+      if starts_sound(old db, saved) and lists_truly(saved) {
+        is_reading(tables(old db, saved), id, beneath, walk)
+      }
+    }
+
+    beneath.push(entry)
+  }
+
   Subtree { top, beneath }
 }
 
 // Adds a subtree that was deleted. An entry that was moved out of it first is left as it is now,
 // so only the folders that come back are filled.
 pub fn put_back(edit db: BTree, subtree: Subtree) {
+  claim if fails Refusal(_) { db.writes == old db.writes }
+  claim every saved: Contents {
+    if starts_sound(old db, saved) {
+      if has_room_for(tables(old db, saved), subtree.top) { never fails Refusal(_) } else { fails }
+    }
+  }
+
+  claim every saved: Contents {
+    every kept: Tables {
+      before = tables(old db, saved)
+      after = tables(db, saved)
+      if succeeds and starts_sound(old db, saved) and can_offer(kept, before, subtree) {
+        has_undeleted(kept, before, after, subtree.top.id) and is_sound(after)
+      }
+    }
+  }
+
+  // Later work is kept, whatever the subtree has in it.
+  claim every saved: Contents {
+    if succeeds and acts_as_map(saved) { keeps_paths(tables(old db, saved), tables(db, saved)) }
+  }
+
   top = subtree.top
   if records.entry(edit db, top.id) is not none { fail Refusal.still_exists(top.id) }
   if top.parent != root and records.entry(edit db, top.parent)?.kind != :folder {
@@ -383,7 +430,22 @@ pub fn put_back(edit db: BTree, subtree: Subtree) {
 
   records.add(edit db, top)
   var brought_back = Set.of([top.id])
-  for entry in subtree.beneath {
+  for done, entry in subtree.beneath {
+    invariant every saved: Contents {
+      if acts_as_map(saved) {
+        undelete_laws.keeps_records(tables(old db, saved), tables(db, saved))
+      }
+    }
+
+    invariant every saved: Contents {
+      every kept: Tables {
+        before = tables(old db, saved)
+        if starts_sound(old db, saved) and can_offer(kept, before, subtree) {
+          is_undeleting(kept, before, tables(db, saved), subtree, done, brought_back)
+        }
+      }
+    }
+
     if brought_back.has(entry.parent) and records.entry(edit db, entry.id) is none {
       records.add(edit db, entry)
       brought_back.add(entry.id)

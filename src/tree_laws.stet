@@ -179,7 +179,7 @@ pub proof fn reaches(tree: Tables, path: [Name], id: Id) {
   claim if is_at(tree, path, id) { is_reachable(tree, id) }
 }
 
-proof fn paths_survive_growth(before: Tables, after: Tables, path: [Name], id: Id) {
+pub proof fn paths_survive_growth(before: Tables, after: Tables, path: [Name], id: Id) {
   require every kept: Id {
     before.entry(kept) is none or after.entry(kept) == before.entry(kept)
   }
