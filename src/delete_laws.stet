@@ -138,7 +138,7 @@ proof fn children_are_inside(tree: Tables, folder: Id, top: Id) {
   }
 }
 
-pub proof fn is_inside_by(tree: Tables, id: Id, top: Id, route: Route, above: Route) {
+proof fn is_inside_by(tree: Tables, id: Id, top: Id, route: Route, above: Route) {
   require is_at(tree, route.names, id),
     is_at(tree, above.names, top),
     is_within(route.names, above.names)

@@ -11,6 +11,7 @@ import ./tree_laws {
 }
 import ./undelete_laws {
   can_offer, has_room_for, has_undeleted, is_reading, is_subtree, is_undeleting, keeps_paths,
+  keeps_records,
 }
 import ./walk { Walk }
 
@@ -382,7 +383,6 @@ pub fn read_subtree(edit db: BTree, address: Address) -> Subtree {
   top = existing_entry(edit db, id)
   var walk = Walk(edit db, id), beneath = List<Entry>()
   while walk.next(edit db) is some(entry) {
-    invariant db.writes == old db.writes
     invariant every saved: Contents {
       if starts_sound(old db, saved) and lists_truly(saved) {
         is_reading(tables(old db, saved), id, beneath, walk)
@@ -431,10 +431,9 @@ pub fn put_back(edit db: BTree, subtree: Subtree) {
   records.add(edit db, top)
   var brought_back = Set.of([top.id])
   for done, entry in subtree.beneath {
+    // No record is replaced, which is why no path changes.
     invariant every saved: Contents {
-      if acts_as_map(saved) {
-        undelete_laws.keeps_records(tables(old db, saved), tables(db, saved))
-      }
+      if acts_as_map(saved) { keeps_records(tables(old db, saved), tables(db, saved)) }
     }
 
     invariant every saved: Contents {

@@ -125,7 +125,6 @@ pub proof fn adding_keeps_sound(before: Tables, after: Tables, new: Entry) {
   require records.adds(before, after, new)
   claim is_sound(after)
 
-  records.adding_keeps_step(before, after, new)
   prove is_reachable(before, new.parent) by { reaches(before, [], root) }
   prove every id: Id {
     every route: Route {
@@ -294,7 +293,6 @@ proof fn parents_are_inside(tree: Tables, id: Id, top: Id) {
   require is_sound(tree), id != top, is_inside(tree, id, top)
   claim is_inside(tree, parent_of(tree, id), top)
 
-  tree_laws.siblings_differ(tree)
   prove every above: Route {
     every route: Route {
       if is_at(tree, above.names, top)
@@ -306,14 +304,6 @@ proof fn parents_are_inside(tree: Tables, id: Id, top: Id) {
   } by {
     if route.names.size == above.names.size {
       tree_laws.one_id_per_path(tree, route.names, id, top)
-    } else {
-      delete_laws.is_inside_by(
-        tree,
-        parent_of(tree, id),
-        top,
-        Route { names: route.names[..route.names.size - 1] },
-        above,
-      )
     }
   }
 }
