@@ -2,7 +2,7 @@
 
 A storage engine for a made-up tree of folders and files, with a command that drives it. It moves a
 subtree of any size in one step, refuses cycles and duplicate names, and survives being killed.
-Checkpoints let you review a reorganization and take it back.
+Checkpoints let you review a reorganization and take it back, or bring back one deleted folder.
 
 Build it with `stet build -o tmp/subtree`, and put tmp/ on your PATH. `demo` below is the folder
 that holds the store.
@@ -35,6 +35,7 @@ that holds the store.
 | `checkpoints` | Prints their names, oldest first |
 | `diff NAME [OTHER]` | Prints what differs from checkpoint NAME to today's tree, or to checkpoint OTHER |
 | `restore NAME` | Makes today's tree just what the checkpoint has |
+| `undelete NAME ENTRY` | Brings the entry back from the checkpoint, with what was beneath it, and prints it as `find` does |
 | `forget NAME` | Removes the checkpoint |
 | `check` | Reads the whole store, with its checkpoints, and reports any damage. It counts today's entries |
 | `compact` | Reclaims unused space now. That also happens by itself |
@@ -83,8 +84,22 @@ its parent's id differs, so one that was only carried along has no line.
 
 `restore` brings entries back with their old ids, and never lets an id be given out again. It keeps
 every checkpoint, so you can go forward again, but changes that no checkpoint has are lost.
-`checkpoint`, `restore` and `forget` are changes like any other, except that a batch can't have
-them. A copy of the store starts with the same checkpoints, and then keeps its own.
+
+`undelete` brings back one file or folder, and keeps all the work that's been done since. ENTRY is
+looked up in the checkpoint. It goes into the folder that held it then, wherever that is now, and
+all that comes back has its old id, kind and name.
+
+    $ printf '%s\n' 'delete -r /older/v1/lib' 'move /older/v1 /new' | subtree demo batch
+    $ subtree demo undelete before /older/v1/lib
+    @2	folder	/new/v1/lib
+
+It's refused, in this order, if there's no such checkpoint, the checkpoint lacks the entry, the
+entry still exists at any path, its parent is gone, or another entry there has taken its name. If
+the parent is gone, undelete that. If the name is taken, rename the other entry first. Anything that
+was moved out of the folder and still exists stays where it is, with just what it holds today.
+
+`checkpoint`, `restore`, `undelete` and `forget` are changes like any other, except that a batch
+can't have them. A copy of the store starts with the same checkpoints, and then keeps its own.
 
 A store from before there were checkpoints opens as it is. Once this version has changed or
 compacted it, earlier versions can't read its head, and call it damaged.
@@ -112,7 +127,8 @@ batch is held in memory until it commits. A move took under 10 ms, and a compact
 or a rename reads each folder above its destination, which takes about 3 ms at a depth of 10,000.
 At a million entries, `checkpoint` and `restore` took as long as a move, and a hundred checkpoints,
 one move apart, added 4% to the compacted store. `forget` reads the branches of all the other trees,
-which took 4 ms there. `check` took 1.6 s, where the tree alone took 0.5 s.
+which took 4 ms there. `check` took 1.6 s, where the tree alone took 0.5 s. `undelete` holds the
+subtree in memory. It took 4 ms for a hundred of those entries, and 1.4 s and 350 MB for them all.
 
 ## What's proved, and what's tested
 ### Proved of the tree, whatever its size and shape
@@ -120,7 +136,7 @@ A tree is *sound* if its index agrees with its records, and each entry is in a f
 reached from the root, and has an id that was given out (src/tree_laws.stet). So it has no cycle,
 and no two siblings share a name. An empty tree is sound. Starting from any sound tree:
 - Every change and every batch that succeeds leaves a sound tree. Nothing else writes to it, but
-  `restore`.
+  `restore` and `undelete`, which are below.
 - A move or a rename is refused just when the entry or the folder isn't there, the entry is the
   root, the folder is the entry or is beneath it, or another entry there has the name. Otherwise all
   that was beneath the entry is at its new path, nothing is at the old one (unless they're the
@@ -155,6 +171,23 @@ damage. They stop at the roots. That a root goes on showing the same tree, throu
 compactions and kills, is only tested. So is that the steps of `restore` act on today's tree, and
 that each command calls its function.
 
+### Proved of `undelete` (src/tree.stet and src/undelete_laws.stet)
+- Every entry that today's tree had keeps its id and its path, whatever the checkpoint holds.
+- The catalog of checkpoints isn't written to.
+
+If both trees are sound, and every id that the checkpoint has given out is used up today:
+- Once the checkpoint is found, it's refused just when that lacks the entry, or today's tree has the
+  entry, lacks its folder or has another entry with its name there.
+- Otherwise it adds the checkpoint's record of the entry, and of each missing entry whose folder
+  came back, and no others. The tree stays sound, and no id is used up.
+- If today's tree is the checkpoint's after one `delete -r`, an `undelete` of that entry isn't
+  refused, and leaves just the checkpoint's entries.
+
+These make the same assumptions as the proofs of a delete, and allow a failed read or a report of
+damage. Reading the subtree and putting it back are proved apart, along with the steps that pass it
+from one to the other. As with `restore`, that a root shows the tree it should is only tested. So
+are the line that's printed, the order of the refusals and the time that it takes.
+
 ### Proved of the order of the file operations (src/store.stet)
 - A commit syncs its nodes before it saves a head with the new root, and only succeeds once that's
   saved. No id is printed before then. In the current data file, it writes only past the committed
@@ -186,7 +219,8 @@ option, how a line is split into words, and which fault is reported are only tes
 - Parsing, printing, which reason a refusal gives, and `list`, `search` and `check`. Every kind of
   change is also compared with a model that stores whole paths.
 - `diff`, `--at` and the order of `checkpoints`, which are compared with a model that copies the
-  whole tree, as are `restore` and `forget`. Real kills are in test/checkpoints.py.
+  whole tree, as are `restore`, `undelete` and `forget`. Real kills are in test/checkpoints.py and
+  test/undelete.py.
 - The room that checkpoints take, and that it's reclaimed. That `check` finds in a checkpoint what
   it would in today's tree.
 - That damage is reported: flipped bits, short or missing files, values that can't be decoded, and

@@ -1,6 +1,6 @@
 #!/usr/bin/env python3
-# Kills the built program, $PROGRAM, at random moments as it undeletes a folder. Now and then it goes
-# on in a hard-linked copy.
+# Kills the built program, $PROGRAM, at random moments as it undeletes a folder. Now and then it
+# goes on in a hard-linked copy.
 import os
 import random
 import subprocess
