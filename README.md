@@ -131,6 +131,18 @@ which took 4 ms there. `check` took 1.6 s, where the tree alone took 0.5 s. `und
 subtree in memory. It took 4 ms for a hundred of those entries, and 1.4 s and 350 MB for them all.
 
 ## What's proved, and what's tested
+### Where the proofs stop
+- They let any change end with a failed read or a report of damage, and don't rule out a panic or a
+  loop that never ends. That a valid change goes through is only tested.
+- They cover the operations, and not the command line. It's only tested that a command runs the
+  right operation and no other, and that a batch runs all its lines. So are output and exit codes.
+- The proofs of the tree, checkpoints and `undelete` assume that the storage gives back what was put
+  in it. That's only tested, and has three parts:
+  - The B+ tree answers as a map does (`acts_as_map` in src/btree.stet).
+  - A folder's listing is right (`lists_truly` in src/tables.stet).
+  - Each change starts from what the last one committed. So it's only tested that a checkpoint is
+    still there, with the same tree, after later changes, compactions and kills.
+
 ### Proved of the tree, whatever its size and shape
 A tree is *sound* if its index agrees with its records, and each entry is in a folder, can be
 reached from the root, and has an id that was given out (src/tree_laws.stet). So it has no cycle,
@@ -149,44 +161,29 @@ and no two siblings share a name. An empty tree is sound. Starting from any soun
 - Looking up a path finds just the entry whose records spell it. Keys never collide, and a record
   reads back as it was written.
 
-Where those proofs stop:
-- They assume that the B+ tree answers as a map does (`acts_as_map` in src/btree.stet), and that
-  each change starts from what the last one committed. Where there's a delete, or any mix of
-  commands, they also assume that a folder's listing is right (`lists_truly` in src/tables.stet).
-  All three are only tested, against a Map or a list.
-- They let any change end with a failed read or a report of damage, and don't rule out a panic or a
-  loop that never ends. That a valid change goes through is only tested.
-- They begin once a command has been parsed and passed to its function in src/tree.stet.
-
 ### Proved of checkpoints (src/forest.stet)
-- `checkpoint` is refused just when the name is taken. Otherwise it saves today's root under that
+- `checkpoint` is refused just when the name is taken. Otherwise it saves today's tree under that
   name. `forget` is refused just when the name isn't there, and otherwise removes it. Neither
-  touches another checkpoint or today's tree, and `restore` touches no checkpoint.
-- `restore` reads the next id, switches to the root that's saved under the name, and then only
-  raises that tree's next id to the one that it read. If the checkpoint is sound, those steps leave
-  a sound tree with just its entries, in which every id that was given out stays used up.
-
-These too assume that the B+ tree answers as a map does, and allow a failed read or a report of
-damage. They stop at the roots. That a root goes on showing the same tree, through later changes,
-compactions and kills, is only tested. So is that the steps of `restore` act on today's tree, and
-that each command calls its function.
+  touches another checkpoint or today's tree.
+- `restore` of a sound checkpoint gives a sound tree with just that checkpoint's entries, and every
+  id that was given out stays used up. It touches no checkpoint. That the result becomes today's
+  tree is only tested.
 
 ### Proved of `undelete` (src/tree.stet and src/undelete_laws.stet)
 - Every entry that today's tree had keeps its id and its path, whatever the checkpoint holds.
-- The catalog of checkpoints isn't written to.
+- No checkpoint is added, removed or replaced.
 
-If both trees are sound, and every id that the checkpoint has given out is used up today:
-- Once the checkpoint is found, it's refused just when that lacks the entry, or today's tree has the
-  entry, lacks its folder or has another entry with its name there.
-- Otherwise it adds the checkpoint's record of the entry, and of each missing entry whose folder
-  came back, and no others. The tree stays sound, and no id is used up.
-- If today's tree is the checkpoint's after one `delete -r`, an `undelete` of that entry isn't
-  refused, and leaves just the checkpoint's entries.
+The rest assume that both trees are sound, and that every id in the checkpoint is still used up
+today. `check` verifies both.
+- It's refused if the checkpoint lacks the entry, the entry still exists, its parent is gone, or
+  another entry there has its name.
+- If it succeeds, the entry comes back as the checkpoint has it. So does each missing entry whose
+  folder came back, and nothing else. The tree stays sound, and no id is used up.
+- After a checkpoint and one `delete -r`, none of those refusals applies to that entry, and
+  undeleting it leaves just the checkpoint's entries.
 
-These make the same assumptions as the proofs of a delete, and allow a failed read or a report of
-damage. Reading the subtree and putting it back are proved apart, along with the steps that pass it
-from one to the other. As with `restore`, that a root shows the tree it should is only tested. So
-are the line that's printed, the order of the refusals and the time that it takes.
+Reading the entries and putting them back are each proved to refuse for no other reason, but for the
+command as a whole that's only tested. So are the order of the refusals and the time that it takes.
 
 ### Proved of the order of the file operations (src/store.stet)
 - A commit syncs its nodes before it saves a head with the new root, and only succeeds once that's
@@ -198,25 +195,25 @@ are the line that's printed, the order of the refusals and the time that it take
 - A new head names the data file that was written, and ends where the writing did. It reads back as
   it was saved.
 - Recovery removes only a later data file, and cuts the current one only to its committed end.
-- A data file is only removed if it's older than a head that this run has made durable, or newer
-  than any that it has read or tried to save. Nothing is removed or cut unless the current one was
-  found to be there, and long enough.
+- A change or a compaction only removes a data file that's older than a head that it has made
+  durable, or newer than any that it has read or tried to save. It removes or cuts nothing unless
+  the current one was found to be there, and long enough.
 - Each writer takes the lock before it reads the head or lists the folder.
 - The store's files are only reached through an open folder, and never by a path.
 
 These don't model a crash. That they add up to surviving one is only tested, and so is that the lock
-is kept to the end.
+is kept to the end. That `init` never replaces a store or removes its data is only tested too.
 
 ### Proved of `batch --require-end` (src/batch.stet)
-A batch is only committed if its input has a line whose only word is `end`, with its newline, and
-just blank lines and comments after it. Such an input is never called incomplete. Reading the
-option, how a line is split into words, and which fault is reported are only tested.
+With that option, a batch is only committed if it has a line whose only word is `end`, with its
+newline, and just blank lines and comments after it. Such a batch is never called incomplete.
+Reading the option, how a line is split into words, and which fault is reported are only tested.
 
 ### Only tested
 - That a change is all or nothing, and stays once it's confirmed: with simulated kills, power cuts
   and disk failures, also during recovery and compaction, and with real kills (test/kill.py).
 - The B+ tree, and that a compaction copies all of it.
-- Parsing, printing, which reason a refusal gives, and `list`, `search` and `check`. Every kind of
+- Parsing, which reason a refusal gives, and `list`, `search` and `check`. Every kind of
   change is also compared with a model that stores whole paths.
 - `diff`, `--at` and the order of `checkpoints`, which are compared with a model that copies the
   whole tree, as are `restore`, `undelete` and `forget`. Real kills are in test/checkpoints.py and
