@@ -73,3 +73,57 @@ Each of these was tried. They look deliberate, or follow from a stated rule, but
 - A store inside a store, closed and full output, and a listing piped into changes to its store.
 - A million entries with random names and parents: 300,000 moves, `diff`, `delete -r` and
   `undelete` each took under 10 s.
+
+## 2027-01-06, of 45a26ee
+A second review of the same code, looking where the first didn't. It found one new bug. The two
+above weren't tried again.
+
+### Bug
+**A batch changes the wrong store if STORE is switched while it's still reading its script.**
+
+    subtree a init; subtree a mkdir /scratch
+    subtree b init; subtree b mkdir /precious
+    ln -s a current
+    { echo 'delete -r @1'; sleep 2; echo end; } | subtree current batch --require-end &
+    sleep 1; ln -sfn b current; wait $!
+    subtree a list /
+    subtree b list /
+
+The batch should delete /scratch from `a`, and leave `b` alone. NOTES.md says that "a command keeps
+to the store that STORE named when it began, even if that folder is then renamed or a link to it is
+switched". It deleted /precious from `b`, left /scratch in `a`, and exited with 0 and no warning.
+The same happens with no link, if the store's folder is renamed and another takes its name. The
+switch can come at any time while the script's generator runs. A `mkdir` that was waiting for the
+lock during such a switch did keep to its store.
+
+### For the owner to decide
+Each of these was tried. They follow from a stated rule or from another tool, but could hurt a user.
+- **Two checkpoints with the same damage can't be forgotten.** Make /d with 3,000 files in a batch,
+  and note the size of data.1. Run `checkpoint one`, `checkpoint two` and `mkdir /work`, and change
+  the fifth byte before that size. Today's tree still lists in full, but `forget one`, `forget two`
+  and `compact` all exit with 3. So space is never reclaimed again: 500 renames took the store from
+  0.2 MB to 4.3 MB, with a warning. After a `cp -al` of it, `mkdir` fails too. NOTES.md says that a
+  `forget` may fail, but not that there may be no way out. Should it work here?
+- **Copying one hard-linked backup back can ruin another.** With `flock demo cp -al`, make the
+  backup `mon`, change `demo`, and make `tue`. After `flock demo cp mon/* demo`, `tue` reports
+  "data.1 is missing", since `cp` wrote over the head that it shared. `cp -a mon/. demo` did no
+  harm. NOTES.md says to restore from a backup. Should README.md say how?
+- **A hard-linked backup shares any damage.** After `cp -al`, one changed byte in the store's data.1
+  made the backup fail `check` too. README.md offers it as a backup with no such warning.
+- **An empty variable deletes the parent.** With `name` empty, `delete -r "/a/$name"` deletes all of
+  /a, as `rm -r` would, since a trailing slash is ignored.
+
+### What else was tried, with no fault found
+- 2,640 simulated power cuts, made by replaying the built program's traced file operations, and
+  losing or garbling at random what wasn't synced. They covered eight commands, on stores that were
+  plain, hard-linked or due for a compaction. Each reopened wholly before or after, kept a confirmed
+  change, and took another.
+- A 5.6 GB data file of 1.2 million long names, through `checkpoint`, `compact`, `undelete`, `diff`
+  and `check`, which took 60 s. One name of 100 MB.
+- 3,000 checkpoints, one move apart, of 200,000 files: `check` took 4 s, and a `forget` 0.1 s.
+  Thirty rounds of `delete -r`, `undelete`, `checkpoint`, `restore` and `forget` leaked no space.
+- Stores made by the version before checkpoints, and that version on today's stores.
+- A batch whose input is non-blocking, closed, a folder or a terminal that hangs up, or that gets a
+  signal while reading. Lines with CRLF, a byte-order mark, NUL, `$'…'` or `-h`.
+- Odd names for STORE, non-blocking output, and low limits on open files and on file size.
+- 33 writers at once for 25 s. None waited as long as a second.
