@@ -332,6 +332,10 @@ fn replace_sample() {
   })
 }
 
+fn remove_store(store: Path) {
+  scenarios.main_host().run_function(() => io.remove_tree(store) catch e { panic("{e}") })
+}
+
 fn listing_of(store: Str) -> Text {
   expect run_command("{store} check").exit_code == 0
   run_command("{store} list -r /").stdout
@@ -361,6 +365,54 @@ test "a command keeps to one store, whenever another takes that one's name" with
 
     outcome: List<Text> = [printed, listing_of("moved"), listing_of("s")]
     expect outcome == before or outcome == after
+  })
+}
+
+// Starts a batch on the store named s, and runs `meanwhile` before the batch's input ends.
+fn slow_batch(script: Str, meanwhile: fn()) -> CommandResult {
+  process = scenarios.start_command("s batch")
+  process.type_text(script)
+  _ = process.wait_for_exit(1m)
+  meanwhile()
+  process.close_input()
+  exit_code = process.wait_for_exit(1m) else panic("a batch ends once its input has")
+  CommandResult { exit_code, stdout: process.stdout(), stderr: process.stderr() }
+}
+
+test "a batch keeps to its store if another takes the name before its input ends" with scenarios {
+  with_sample(() => {
+    for setup in ["t init", "t mkdir /precious"] { expect run_command(setup).exit_code == 0 }
+    expect slow_batch("delete -r @1\n", replace_sample) == CommandResult { exit_code: 0 }
+    expect listing_of("s") == "@1\tfolder\t/precious\n"
+    expect listing_of("moved") == "@4\tfolder\t/c\n"
+  })
+}
+
+test "a batch leaves alone a store that's made after its own is gone" with scenarios {
+  is_gone_at_start = each(true, false)
+  with_sample(() => {
+    if is_gone_at_start { remove_store("s") }
+    outcome = slow_batch("delete -r @1\n", () => {
+      remove_store("s")
+      _ = output_of("init") + output_of("mkdir /precious")
+    })
+
+    expect listing_of("s") == "@1\tfolder\t/precious\n"
+    expect outcome == CommandResult {
+      exit_code: 1,
+      stderr: "subtree: s: there's no store here (make one with init)\n",
+    }
+  })
+}
+
+test "a batch that waits for input holds up no writer, and keeps their changes" with scenarios {
+  with_sample(() => {
+    outcome = slow_batch("mkdir /d/late\n", () => {
+      _ = output_of("mkdir /d") + output_of("checkpoint x") + output_of("compact")
+    })
+
+    expect outcome == CommandResult { exit_code: 0, stdout: "@6\n" }
+    expect output_of("diff x") == "added\t@6\tfolder\t/d/late\n"
   })
 }
 
@@ -1015,7 +1067,7 @@ fn Model.take_step(edit self, step: Step) {
     }
     :compact => _ = output_of("compact")
     :link_copy => {
-      scenarios.main_host().run_function(() => io.remove_tree("b") catch e { panic("{e}") })
+      remove_store("b")
       link_copy()
     }
   }
