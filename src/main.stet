@@ -181,7 +181,24 @@ fn check_store(store_path: Path) {
   Console.print("ok: {count.with_noun("entry", "entries")}")
 }
 
+spec fn has_opened_store() -> Bool {
+  io.Folder.open_to_read returned _
+    or io.Folder.open_to_edit returned _
+    or io.Folder.open_or_create returned _
+}
+
 fn run(store_path: Path, command: Command) {
+  // By the end of a wait, the path may lead to another store. So it's followed once, before any.
+  claim if command is not :init {  // `store.create` has its own count.
+    io.Folder.open_to_read.calls.size + io.Folder.open_to_edit.calls.size <= 1
+  }
+
+  claim before Stdin.read(_) { has_opened_store() }
+  claim before io.Folder.lock(_, _, _) { has_opened_store() }
+
+  // A slow pipe doesn't hold up other writers.
+  claim before Stdin.read(_) { io.Folder.lock never called }
+
   match command {
     :init => store.create(store_path)
     :find(entry, viewing) => find(store_path, entry, viewing.at)
