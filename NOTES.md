@@ -29,6 +29,8 @@
 12. Every entry that today's tree had before an `undelete` has the same id and path after it.
 13. A `delete -r`, made straight after a checkpoint, is wholly taken back by an `undelete` of that
     entry: `diff` then prints nothing.
+14. A command only reads or changes the store that STORE named when it began, however long it waits
+    for input, even if that folder is then renamed or a link to it is switched.
 
 ## Other rules
 - A file has no contents. It's just an entry that can't have children.
@@ -57,8 +59,9 @@
   that meets damage may already have printed some lines.
 - A damaged store isn't repaired, salvaged or rolled back: it has to be restored from a backup. One
   that has lost its `head` file is damaged, and `init` won't write over its data.
-- A command keeps to the store that STORE named when it began, even if that folder is then renamed
-  or a link to it is switched. STORE may be a link, but the files in it may not be symbolic links.
+- STORE may be a link, but the files in it may not be symbolic links.
+- A batch that's waiting for input holds up no writer, and builds on what they confirm meanwhile.
+  If STORE doesn't exist, it's refused without reading any.
 - The first change to a store that shares its data file copies the whole tree, even if it changes
   nothing. So, like `compact`, it fails with exit code 3 if any node is damaged. A change that's
   refused copies nothing.

@@ -199,7 +199,8 @@ command as a whole that's only tested. So are the order of the refusals and the 
   durable, or newer than any that it has read or tried to save. It removes or cuts nothing unless
   the current one was found to be there, and long enough.
 - Each writer takes the lock before it reads the head or lists the folder.
-- The store's files are only reached through an open folder, and never by a path.
+- The store's files are only reached through an open folder, and never by a path. A command opens
+  that once, before it reads any input or asks for the lock, and reads no input after asking.
 
 These don't model a crash. That they add up to surviving one is only tested, and so is that the lock
 is kept to the end. That `init` never replaces a store or removes its data is only tested too.

@@ -38,7 +38,14 @@ claim never uses BTree.switch_to except [
 ]
 
 claim never uses Forest.save except [Forest.keep, Forest.write_all]
-claim never uses files except [files.read, store.create, store.change_forest, store.compact]
+
+claim never uses files except [
+  files.read,
+  store.create,
+  store.open_to_edit,
+  store.change_opened,
+  store.compact,
+]
 
 // Only `remove_data` removes a file, only `recover` cuts one, and only `save_head` replaces one.
 claim never uses files except [
@@ -98,15 +105,17 @@ fn make_change(store_path: Path, command: Command) {
 
 fn run_batch(store_path: Path, require_end: Bool) {
   claim before store.commit(_, _, _) { batch.apply returned _ }
-  claim before Console.print(_) { store.change returned _ }
-  claim if succeeds { store.change returned _ }
-  claim store.change.calls.size <= 1
+  claim before Console.print(_) { store.change_opened returned _ }
+  claim if succeeds { store.change_opened returned _ }
+  claim store.change_opened.calls.size <= 1
   claim before batch.apply(_, given, is_end_required) {
     last io.read_stdin returned input and given == input and is_end_required == require_end
   }
 
-  script = io.read_stdin()  // This comes first, so that a slow pipe doesn't hold up other writers.
-  created = store.change(store_path, (edit db) => batch.apply(edit db, script, require_end))
+  folder = store.open_to_edit(store_path)
+  script = io.read_stdin()
+  created =
+    store.change_opened(folder, (edit trees) => batch.apply(edit trees.today, script, require_end))
   for id in created { Console.print("@{id}") }
 }
 

@@ -111,7 +111,9 @@ fn read_head(folder: io.Folder) -> Head {
 
 // The head is looked for last, since a store may be made and changed while a reader is looking.
 fn has_lost_head(folder: io.Folder) -> Bool {
-  folder.list().any(entry => is_data_name(entry.name) and not is_blank_data(entry))
+  // The folder itself may have been removed since it was opened.
+  listed = folder.list() catch io.Error { reason: :missing, .. } { return false }
+  listed.any(entry => is_data_name(entry.name) and not is_blank_data(entry))
     and not folder.exists("head")
 }
 
@@ -136,7 +138,7 @@ fn lock(folder: io.Folder) -> io.Lock {
   folder.lock()
 }
 
-fn open_to_edit(path: Path) -> io.Folder {
+pub fn open_to_edit(path: Path) -> io.Folder {
   io.Folder.open_to_edit(path) catch io.Error { reason: :missing, .. } { fail Problem.no_store }
 }
 
@@ -217,13 +219,21 @@ pub fn change<R: Owned, E>(path: Path, apply: fn(edit BTree) -> R fails E) -> R 
 
 // The same, for a change that needs the checkpoints.
 pub fn change_forest<R: Owned, E>(path: Path, apply: fn(edit Forest) -> R fails E) -> R {
+  claim if succeeds { commit returned _ } except [apply]
+  claim io.Folder.open_to_edit.calls.size <= 1 except [apply]
+  claim never uses files except [files.read, open_to_edit, change_opened]
+
+  change_opened(open_to_edit(path), apply)
+}
+
+// The same, in a folder that may have been open for a while. It starts from what's there now.
+pub fn change_opened<R: Owned, E>(folder: io.Folder, apply: fn(edit Forest) -> R fails E) -> R {
   claim before read_head(_) { lock returned _ } except [apply]
   claim before recover(_, head) { is_current(head) } except [apply]
   claim before remove_data(_, generation) { may_remove(generation) } except [apply]
   claim if succeeds { commit returned _ } except [apply]
-  claim io.Folder.open_to_edit.calls.size <= 1 except [apply]
+  claim io.Folder.open_to_edit never called except [apply]
 
-  folder = open_to_edit(path)
   _lock = lock(folder)
   head = read_head(folder)
   var trees = open_forest(folder, head)
