@@ -58,7 +58,11 @@ input stopped between two lines, and commits the lines that it got.
     $ printf '%s\n' 'rename /old older' 'mkdir /old' end | subtree demo batch --require-end
     @5
 
-To back up a store that's in use, hold its lock while you copy it: `flock demo cp -a demo backup`.
+## Backups
+To back up a store that's in use, hold its lock while you copy it:
+
+    flock demo cp -a demo backup
+
 A copy that's made that way is a store of its own, even with hard links (`cp -al`). The first change
 to a store that shares its data takes the time and the room of a compaction. If there isn't room, it
 fails with exit code 3, and every copy's tree is as it was.
