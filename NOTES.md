@@ -31,6 +31,8 @@
     entry: `diff` then prints nothing.
 14. A command only reads or changes the store that STORE named when it began, however long it waits
     for input, even if that folder is then renamed or a link to it is switched.
+15. A backup made as README.md says keeps the tree and checkpoints of that moment, whatever commands
+    are later run on the store, and whichever backup is put back.
 
 ## Other rules
 - A file has no contents. It's just an entry that can't have children.

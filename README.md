@@ -59,12 +59,31 @@ input stopped between two lines, and commits the lines that it got.
     @5
 
 ## Backups
-To back up a store that's in use, hold its lock while you copy it:
+These commands use GNU coreutils and `flock`, and `demo` may be a link. The first copies the store
+under its lock, so it can be in use, to a new folder named `backup`:
 
-    flock demo cp -a demo backup
+    mkdir backup && to=$(realpath backup) && (cd demo && flock . cp -a . "$to") &&
+      sync "$to"/* "$to" "$to/.." && subtree "$to" check
 
-A copy that's made that way is a store of its own, even with hard links (`cp -al`). The first change
-to a store that shares its data takes the time and the room of a compaction. If there isn't room, it
+It fails if the name is taken, and leaves what's there. If it fails later, or is interrupted, don't
+rely on the new folder. A backup is a store of its own, with that moment's tree and checkpoints.
+
+To put one back, copy it afresh and switch the folders. Never copy files into a store, since that
+writes over files that a backup may share.
+
+    store=$(realpath demo) && new=$(mktemp -d "$store.XXXXXX") &&
+      (cd backup && flock . cp -a . "$new") && sync "$new"/* "$new" && subtree "$new" check &&
+      mv -vT --backup=numbered "$new" "$store" && sync "$store/.."
+
+That changes no backup, and leaves the store alone unless the copy passes `check`. The folder that
+it replaces is kept under the name that it prints, such as `demo.~1~`, and a copy that fails is left
+as `demo.XXXXXX`, both for you to remove. Stop your writers first: a command that has already begun
+keeps to the old folder. Ids that were given out since the backup will be given out again.
+
+To make a backup with hard links, write `cp -al` for `cp -a` in the first command. That takes no
+room, and no command on the store changes it. But **a hard-linked copy shares damage to the data**:
+a byte that goes bad in the shared file is bad in both, so keep a full copy too. The first change to
+a store that shares its data takes the time and the room of a compaction. If there isn't room, it
 fails with exit code 3, and every copy's tree is as it was.
 
 ## Checkpoints
@@ -231,6 +250,7 @@ Reading the option, how a line is split into words, and which fault is reported 
   permissions.
 - That hard-linked copies keep their own trees, with changes and compactions in any order, at the
   same time, killed or out of room (also test/links.py).
+- The commands under Backups, which test/backups.py reads from this file and runs.
 - Commands that run at the same time, and trees that are large, wide or deep (test/large.sh).
 
 ### Checked at run time
