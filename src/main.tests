@@ -783,6 +783,48 @@ test "check counts today's entries, and reports damage that only a checkpoint ha
   })
 }
 
+fn data_bytes() -> List<u8> {
+  scenarios.read_file_bytes("s/data.1") else panic("the store has a data file")
+}
+
+fn flip_data_bit(at: Int) {
+  var data = data_bytes()
+  data[at] ^= 1
+  scenarios.write_file("s/data.1", data)
+}
+
+fn create_with_files(count: Int) {
+  files = List.filled_by(count, number => "create /d/file{number}\n").join("")
+  _ = output_of("init") + output_of("batch", "mkdir /d\n{files}")
+}
+
+// Runs a test on a store whose checkpoints, one and two, share a damaged root. Today's tree is
+// sound.
+fn with_shared_damage(file_count: Int, scene: fn()) {
+  scenarios.run(main, autostart: false, () => {
+    create_with_files(file_count)
+    root_end = data_bytes().size
+    _ = output_of("checkpoint one") + output_of("checkpoint two") + output_of("mkdir /work")
+    flip_data_bit(root_end - 5)
+    scene()
+  })
+}
+
+test "two checkpoints that share damage can be forgotten" with scenarios {
+  (names, is_linked) = (each(["one", "two"], ["two", "one"]), each(false, true))
+  with_shared_damage(3000, () => {
+    before = output_of("list -r /")
+    if is_linked { link_copy() }
+    for name in names {
+      expect run_command("s check").exit_code == 3 and run_command("s compact").exit_code == 3
+      expect output_of("forget {name}") == ""
+    }
+
+    expect output_of("check") == "ok: 3,002 entries\n" and output_of("compact") == ""
+    expect output_of("list -r /") == before
+  })
+}
+
 test "whatever fails, a shared store's checkpoints are changed whole or not at all" with scenarios {
   command = each("b checkpoint y", "b restore x", "b forget x")
   with_sample(() => {
