@@ -174,8 +174,10 @@ test "no file is touched while the one that the head names is missing or cut sho
 
 type Pairs = List<(List<u8>, List<u8>)>
 
-fn everything() -> Pairs {
-  var tree = snapshot("store"), found = Pairs()
+fn everything() -> Pairs { pairs_in(snapshot("store")) }
+
+fn pairs_in(take tree: BTree) -> Pairs {
+  var found = Pairs()
   tree.scan("", (key, value) => {
     found.push((copy key, copy value))
     true
@@ -570,10 +572,16 @@ type Use = fill(u8) | clear(u8) | keep(Label) | restore(Label) | forget(Label) |
 // Reads every node that the head or a checkpoint leads to, and counts each once.
 fn room_needed() -> Int {
   head = current_head()
-  var trees = snapshot_forest("store"), found = Set<nodes.Extent>()
+  var trees = snapshot_forest("store")
   roots = [head.root, head.checkpoints?.catalog] + trees.checkpoints().map(one => one.root)
-  var pending = roots.filter_map(root => root)
-  reader = nodes.Reader(io.open("store/{data_name(head.generation)}"))
+  nodes_beneath(roots).keys().sum(extent => extent.size)
+}
+
+fn data_path() -> Path { "store/{data_name(current_head().generation)}" }
+
+fn nodes_beneath(roots: [Extent?]) -> Set<Extent> {
+  var pending = roots.filter_map(root => root), found = Set<Extent>()
+  reader = nodes.Reader(io.open(data_path()))
   while pending.pop() is some(extent) {
     found.add(extent)
     for child in reader.read(extent).children {
@@ -581,7 +589,7 @@ fn room_needed() -> Int {
     }
   }
 
-  found.keys().sum(extent => extent.size)
+  found
 }
 
 test "the room in use is never overstated, and is exact after a forget" (steps: List<Use>) {
@@ -604,4 +612,97 @@ test "the room in use is never overstated, and is exact after a forget" (steps: 
       current_head().live_size() <= needed
     }
   }
+}
+
+// What a checkpoint holds, or none if it's damaged.
+fn everything_at(name: Name) -> Pairs? {
+  var trees = snapshot_forest("store")
+  trees.today.switch_to(trees.find(name).root)
+  pairs_in(trees.today) catch Damaged(_) { return none }
+}
+
+// Makes five checkpoints of a tree of many levels, which share some or all of their nodes.
+fn create_with_history(edit rng: random.Rng) -> List<forest.Checkpoint> {
+  create("store")
+  keys = List.filled_by(30, number => "{number}{"-".repeat(900)}")
+  change("store", (edit tree) => for key in keys { tree.put(key, "first") })
+  for round in 0..5 {
+    keep("{round}")
+    if round == 4 or rng.below(4) > 0 {
+      change("store", (edit tree) => for _ in 0..3 { tree.put(keys[rng.below(30)], "{round}") })
+    }
+  }
+
+  if rng.below(2) == 0 { compact("store") }
+  var trees = snapshot_forest("store")
+  trees.checkpoints()
+}
+
+// Flips a bit in each of a few nodes that today's tree doesn't have, and returns the names of the
+// checkpoints that have any of them.
+fn damage_checkpoints(kept: [forest.Checkpoint], edit rng: random.Rng) -> List<Name> {
+  var chosen =
+    nodes_beneath(kept.map(one => one.root)).difference(nodes_beneath([current_head().root])).keys()
+  rng.shuffle(edit chosen)
+  chosen.truncate(1 + rng.below(3))
+  damaged = kept.filter(one => nodes_beneath([one.root]).any(extent => chosen.has(extent)))
+
+  var data = io.read(data_path())
+  for extent in chosen { data[extent.at + rng.below(extent.size)] ^= 1 }
+  io.save(data_path(), data)
+  damaged.map(one => one.name)
+}
+
+test "whatever damage only checkpoints have, they can be forgotten in any order" (seed: u32) {
+  var rng = random.new(seed)
+  kept = create_with_history(edit rng)
+  today = everything()
+  var left = kept.map(one => (one.name, everything_at(one.name)))
+  damaged = damage_checkpoints(kept, edit rng)
+  rng.shuffle(edit left)
+  while left.pop() is some((forgotten, _)) {
+    if rng.below(2) == 0 { link_copy("store", "copy{forgotten}") }
+    forget(forgotten)
+
+    expect everything() == today and checkpoint_names().size == left.size
+    for (name, pairs) in left {
+      expect if damaged.has(name) {
+        everything_at(name) is none
+      } else {
+        everything_at(name) == pairs
+      }
+    }
+
+    if left.any(((name, _)) => damaged.has(name)) {
+      expect compact("store") fails Damaged { .. }
+    } else {
+      expect current_head().live_size() == room_needed()
+    }
+  }
+}
+
+test "room is reclaimed by itself once the last damaged checkpoint is forgotten" {
+  var rng = random.new(each(1..=5))
+  damaged = damage_checkpoints(create_with_history(edit rng), edit rng)
+  generation = current_head().generation
+  for value in ["-".repeat(min_garbage), "new"] { set_both(value) }
+  for name in damaged {
+    expect current_head().generation == generation
+    forget(name)
+  }
+
+  expect current_head().generation == generation + 1 and current_head().end == room_needed()
+}
+
+test "a forget still reports a damaged branch that today's tree shares with the checkpoints" {
+  var rng = random.new(1)
+  _ = create_with_history(edit rng)
+  keep("twin")
+  branches = nodes_beneath([current_head().root]).keys().filter(one => one.subtree_size > one.size)
+  var data = io.read(data_path())
+  data[branches[each(0, branches.size - 1)].at] ^= 1
+  io.save(data_path(), data)
+
+  if each(true, false) { link_copy("store", "copy") }
+  expect forget("0") fails Damaged { .. }
 }
