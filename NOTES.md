@@ -33,6 +33,8 @@
     for input, even if that folder is then renamed or a link to it is switched.
 15. A backup made as README.md says keeps the tree and checkpoints of that moment, whatever commands
     are later run on the store, and whichever backup is put back.
+16. If only checkpoints' trees are damaged, forgetting those checkpoints, in any order, leaves a
+    sound store, with today's tree and every other checkpoint unchanged.
 
 ## Other rules
 - A file has no contents. It's just an entry that can't have children.
@@ -59,14 +61,14 @@
   code is 0. The next change tries again.
 - A command reports the damage that it meets, and only `check` reads the whole store. A listing
   that meets damage may already have printed some lines.
-- A damaged store isn't repaired, salvaged or rolled back: it has to be restored from a backup. One
-  that has lost its `head` file is damaged, and `init` won't write over its data.
+- Damage isn't repaired or salvaged. Unless `restore` and `forget` can leave it behind, a backup has
+  to be put back. A store that has lost its `head` is damaged, and `init` won't write over its data.
 - STORE may be a link, but the files in it may not be symbolic links.
 - A batch that's waiting for input holds up no writer, and builds on what they confirm meanwhile.
   If STORE doesn't exist, it's refused without reading any.
 - The first change to a store that shares its data file copies the whole tree, even if it changes
-  nothing. So, like `compact`, it fails with exit code 3 if any node is damaged. A change that's
-  refused copies nothing.
+  nothing. So, like `compact`, it fails with exit code 3 if any node is damaged. But `forget` goes
+  on past damage that only checkpoints have, and they stay damaged. A refused change copies nothing.
 - The store's files keep their mode and group, and their owner if the command is run as root.
 - A checkpoint's name follows the rules for an entry's, so a bad one is a bad command line. A name
   that's forgotten and used again is listed as the newest.
@@ -77,5 +79,7 @@
 - Apart from that, the time of an `undelete` depends on the size of the subtree in the checkpoint,
   even if it's refused, and not on that of the store.
 - The root is in every tree, so an `undelete` of it is refused with "still exists".
-- A damaged checkpoint is damage to the store: `check` and `compact` exit with 3, and so may the
-  `forget` of another. `restore` and `undelete` don't verify that what they bring back is sound.
+- A damaged checkpoint is damage to the store: `check` and `compact` exit with 3, and no space is
+  reclaimed, until the last one is forgotten. It stops no `forget`, though a failed read does, and
+  so may damage to today's tree or to the list of checkpoints.
+- `restore` and `undelete` don't verify that what they bring back is sound.

@@ -1,7 +1,7 @@
 // An ordered map from bytes to bytes, as a copy-on-write B+ tree. Nodes are read when they're
 // needed, and changes stay in memory until they're written.
 import io
-import ./nodes { Extent, Link, Node }
+import ./nodes { Extent, Link, Node, OnDamage }
 
 // Nodes have no fixed size on the disk, so keys and values can be of any length.
 const split_weight = 4096
@@ -76,13 +76,18 @@ pub fn BTree.write_all(take self, edit writer: nodes.Writer) -> Extent {
 }
 
 // Copies another tree in this one's file to the writer's, and returns its root there.
-pub fn BTree.copy_other(self, root: Extent, edit writer: nodes.Writer) -> Extent {
-  writer.write_all(@reader, :saved(root))
+pub fn BTree.copy_other(
+  self,
+  root: Extent,
+  edit writer: nodes.Writer,
+  on_damage: OnDamage,
+) -> Extent {
+  writer.copy_subtree(@reader, root, on_damage)
 }
 
-// The bytes that a tree in this one's file takes, apart from the nodes in `seen`, which it adds to.
-pub fn BTree.measure(self, root: Extent?, edit seen: Set<Extent>) -> Size {
-  if root is some(extent) { @reader.measure(extent, edit seen) } else { 0 }
+// Adds the nodes of a tree in this one's file to `seen`.
+pub fn BTree.collect_nodes(self, root: Extent?, edit seen: Set<Extent>, on_damage: OnDamage) {
+  if root is some(extent) { @reader.collect_nodes(extent, edit seen, on_damage) }
 }
 
 // The child of a branch whose range has `key`. The first child of all has the empty key as its

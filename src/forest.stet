@@ -6,7 +6,7 @@ import bytes { Bytes }
 import io
 import ./btree { BTree, Contents, acts_as_map }
 import ./entries { Address, Entry, Name }
-import ./nodes { Damaged, Extent }
+import ./nodes { Damaged, Extent, OnDamage }
 import ./records
 import ./tree
 import ./usage { Usage }
@@ -33,7 +33,13 @@ pub fn Summary.live_size(self, tree_size: Size) -> Int {
   @catalog.subtree_size + @usage.total(tree_size)
 }
 
-pub type Forest { pub today: BTree, catalog: BTree, next_number: Size, usage: Usage }
+pub type Forest {
+  pub today: BTree,
+  catalog: BTree,
+  next_number: Size,
+  usage: Usage,
+  on_checkpoint_damage: OnDamage = :stop,  // What `write_all` does about it.
+}
 
 // Both files are the data file.
 pub fn Forest.new(
@@ -215,6 +221,7 @@ fn Forest.read_subtree(edit self, name: Name, address: Address) -> tree.Subtree 
 }
 
 // Removes a checkpoint. Only a walk over the other trees can tell how much room that frees.
+// It's the way to be rid of a damaged checkpoint, so damage in the others doesn't stop it.
 pub fn Forest.forget(edit self, name: Name) {
   claim @today.writes == old @today.writes
   claim every saved: Contents {
@@ -231,12 +238,15 @@ pub fn Forest.forget(edit self, name: Name) {
 
   _ = @find(name)
   @catalog.remove(name)
+  @on_checkpoint_damage = :go_on
 
-  var seen = Set<Extent>(), held = 0
-  for checkpoint in @checkpoints() { held += @today.measure(checkpoint.root, edit seen) }
-  root = @today.saved_root()
-  @usage = Usage.exact(held, size_of(root), @today.measure(root, edit seen))
+  var held = Set<Extent>(), todays = Set<Extent>()
+  for checkpoint in @checkpoints() { @today.collect_nodes(checkpoint.root, edit held, :go_on) }
+  @today.collect_nodes(@today.saved_root(), edit todays, :stop)
+  @usage = Usage.exact(total_size(held), total_size(todays), total_size(todays.difference(held)))
 }
+
+fn total_size(extents: Set<Extent>) -> Size { extents.keys().sum(extent => extent.size) }
 
 fn size_of(root: Extent?) -> Size { root?.subtree_size else 0 }
 
@@ -245,7 +255,7 @@ pub data Written { root: Extent, checkpoints: Summary? }
 
 // Writes the nodes that have changed.
 pub fn Forest.write_changes(take self, edit writer: nodes.Writer) -> Written {
-  Forest { today, catalog, next_number, usage } = take self
+  Forest { today, catalog, next_number, usage, on_checkpoint_damage: _ } = take self
   catalog_root = write_catalog(catalog, edit writer)
 
   start = writer.position()
@@ -260,9 +270,13 @@ pub fn Forest.write_all(take self, edit writer: nodes.Writer) -> Written {
   @catalog.switch_to(none)
   start = writer.position()
   for checkpoint in kept {
-    root = checkpoint.root.map(extent => @today.copy_other(extent, edit writer))
+    root =
+      checkpoint.root.map(extent => @today.copy_other(extent, edit writer, @on_checkpoint_damage))
     @save(Checkpoint { ..checkpoint, root })
   }
+
+  // Today's tree has to be sound, and copying it won't read the nodes that a checkpoint has too.
+  if writer.has_met_damage { @today.scan("", (_, _) => true) }
 
   held = writer.position() - start
   Forest { today, catalog, next_number, .. } = take self

@@ -825,6 +825,15 @@ test "two checkpoints that share damage can be forgotten" with scenarios {
   })
 }
 
+test "whatever fails, a shared store forgets a damaged checkpoint whole or not at all"
+    with scenarios {
+  with_shared_damage(100, () => {
+    link_copy()
+    reads: List<Text> = ["s checkpoints", "b checkpoints", "b list -r /"]
+    check_all_or_nothing("b forget one", reads: reads, ignored_files: ["b/data.1"])
+  })
+}
+
 test "whatever fails, a shared store's checkpoints are changed whole or not at all" with scenarios {
   command = each("b checkpoint y", "b restore x", "b forget x")
   with_sample(() => {

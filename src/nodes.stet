@@ -13,6 +13,9 @@ const write_buffer_bytes = 1 << 20
 // The store's files don't hold what was written to them.
 pub data Damaged { reason: Text }
 
+// What a walk over a tree does at a damaged node. Either way, what's beneath that is out of reach.
+pub type OnDamage = stop | go_on
+
 // Where a node is in the data file. Whoever points to a node holds its checksum, so a node that's
 // intact but stale or misplaced is noticed too.
 pub data Extent {
@@ -59,6 +62,14 @@ fn Reader.read_saved(self, extent: Extent) -> SavedNode {
   saved
 }
 
+// Returns none for a damaged node that's to be passed over.
+fn Reader.try_read(self, extent: Extent, on_damage: OnDamage) -> SavedNode? {
+  @read_saved(extent) catch Damaged(damage) {
+    if on_damage is :stop { fail damage }
+    return none
+  }
+}
+
 pub fn Reader.read(self, extent: Extent) -> Node {
   saved = @read_saved(extent)
   Node { cells: take saved.cells, children: saved.children.map(child => Link.saved(child)) }
@@ -79,17 +90,12 @@ pub fn Reader.read_cached(edit self, extent: Extent) -> Frozen<Node> {
   node
 }
 
-// Adds the nodes at or beneath `extent` to `seen`, and returns the bytes taken by those that
-// weren't in it. No leaf is read.
-pub fn Reader.measure(self, extent: Extent, edit seen: Set<Extent>) -> Size {
-  if not seen.add(extent) { return 0 }
+// Adds the nodes at or beneath `extent` to `seen`. No leaf is read.
+pub fn Reader.collect_nodes(self, extent: Extent, edit seen: Set<Extent>, on_damage: OnDamage) {
+  if not seen.add(extent) or extent.is_leaf() { return }
 
-  var size = extent.size
-  if not extent.is_leaf() {
-    for child in @read_saved(extent).children { size += @measure(child, edit seen) }
-  }
-
-  size
+  branch = @try_read(extent, on_damage) else return
+  for child in branch.children { @collect_nodes(child, edit seen, on_damage) }
 }
 
 // Returns the leaves that just one of two trees has. It doesn't look beneath a node that both have.
@@ -128,6 +134,7 @@ pub type Writer {
   buffer_at: Size,
   buffer: List<u8> = [],
   copies: Map<Extent, Extent> = Map(),  // Where it put each node that it copied from another file.
+  pub readonly has_met_damage: Bool = false,
 }
   // It keeps to its file, and never goes back to before where it started.
   claim every method {
@@ -158,7 +165,7 @@ pub fn Writer.write_changes(edit self, take link: Link) -> Extent {
 // which has to be the same one each time. Trees that share a node there share its copy too.
 pub fn Writer.write_all(edit self, source: Reader, take link: Link) -> Extent {
   match take link {
-    :saved(extent) => @copy_subtree(source, extent)
+    :saved(extent) => @copy_subtree(source, extent, :stop)
     :changed(node) => {
       var children = List<Extent>()
       for child in take node.children { children.push(@write_all(source, child)) }
@@ -167,14 +174,33 @@ pub fn Writer.write_all(edit self, source: Reader, take link: Link) -> Extent {
   }
 }
 
-fn Writer.copy_subtree(edit self, source: Reader, extent: Extent) -> Extent {
+// The same, for a tree that has no changes. If it goes on past damage, the copy is damaged there
+// too.
+pub fn Writer.copy_subtree(
+  edit self,
+  source: Reader,
+  extent: Extent,
+  on_damage: OnDamage,
+) -> Extent {
   if @copies.get(extent) is some(earlier) { return earlier }
 
-  var node = source.read_saved(extent)
-  for edit child in node.children { child = @copy_subtree(source, child) }
-  copied = @write(node)
+  var found = source.try_read(extent, on_damage)
+  copied = if edit found is some(node) {
+    for edit child in node.children { child = @copy_subtree(source, child, on_damage) }
+    @write(node)
+  } else {
+    @write_damaged()
+  }
+
   @copies[extent] = copied
   copied
+}
+
+// Stands in for a damaged node. Its checksum is wrong, so it's never taken for part of a tree.
+fn Writer.write_damaged(edit self) -> Extent {
+  @has_met_damage = true
+  empty = @write(SavedNode { cells: Cells {}, children: [] })
+  Extent { ..empty, checksum: ~empty.checksum }
 }
 
 fn Writer.write(edit self, node: SavedNode) -> Extent {

@@ -706,3 +706,16 @@ test "a forget still reports a damaged branch that today's tree shares with the 
   if each(true, false) { link_copy("store", "copy") }
   expect forget("0") fails Damaged { .. }
 }
+
+test "a shared store isn't copied with damage in today's tree, even if a checkpoint has it too" {
+  create_filled()
+  set_both("marked")
+  for name in ["one", "two"] { keep(name) }
+  var data = io.read(data_path())
+  data[data.find_bytes("marked") else panic("the value was written")] ^= 1
+  io.save(data_path(), data)
+
+  link_copy("store", "copy")
+  expect forget("one") fails Damaged { .. }
+  expect checkpoint_names() == ["one", "two"] and io.list_names("store") == ["data.1", "head"]
+}
