@@ -834,6 +834,20 @@ test "whatever fails, a shared store forgets a damaged checkpoint whole or not a
   })
 }
 
+test "a checkpoint that's made first takes back the restore of a damaged one" with scenarios {
+  scenarios.run(main, autostart: false, () => {
+    create_with_files(3000)
+    _ = output_of("checkpoint c") + output_of("batch", "delete -r /d\nmkdir /work\n")
+    flip_data_bit(data_bytes().find_bytes("file1500") else panic("the name was written"))
+
+    _ = output_of("checkpoint safe") + output_of("restore c")
+    expect run_command("s list -r /").exit_code == 3
+    if each(false, true) { link_copy() }
+    expect output_of("restore safe") == "" and output_of("list -r /") == "@3002\tfolder\t/work\n"
+    expect output_of("forget c") == "" and output_of("check") == "ok: 1 entry\n"
+  })
+}
+
 test "whatever fails, a shared store's checkpoints are changed whole or not at all" with scenarios {
   command = each("b checkpoint y", "b restore x", "b forget x")
   with_sample(() => {
