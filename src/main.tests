@@ -848,6 +848,29 @@ test "a checkpoint that's made first takes back the restore of a damaged one" wi
   })
 }
 
+test "wherever a restored checkpoint is damaged, a sound one can be restored" (
+  place: u16,
+  is_changed: Bool,
+  is_linked: Bool,
+) with scenarios {
+  scenarios.run(main, autostart: false, () => {
+    create_with_files(200)
+    tree_size = data_bytes().size
+    _ = output_of("checkpoint c") + output_of("batch", "delete -r /d\nmkdir /work\n")
+    flip_data_bit(Int(place) % tree_size)
+    sound = output_of("list -r /") + output_of("checkpoint safe")
+
+    // Either of these may meet the damage, and then it changes nothing.
+    _ = run_command("s restore c")
+    has_used_id = is_changed and run_command("s mkdir /later").exit_code == 0
+    if is_linked { link_copy() }
+
+    expect output_of("restore safe") == "" and output_of("list -r /") == sound
+    expect run_command("s check").exit_code == 3
+    expect output_of("mkdir /new") == if has_used_id { "@204\n" } else { "@203\n" }
+  })
+}
+
 test "whatever fails, a shared store's checkpoints are changed whole or not at all" with scenarios {
   command = each("b checkpoint y", "b restore x", "b forget x")
   with_sample(() => {
