@@ -67,8 +67,9 @@
 - A batch that's waiting for input holds up no writer, and builds on what they confirm meanwhile.
   If STORE doesn't exist, it's refused without reading any.
 - The first change to a store that shares its data file copies the whole tree, even if it changes
-  nothing. So, like `compact`, it fails with exit code 3 if any node is damaged. But `forget` goes
-  on past damage that only checkpoints have, and they stay damaged. A refused change copies nothing.
+  nothing. So, like `compact`, it fails with exit code 3 if any node is damaged. But `forget` and
+  `restore` go on past damage that only other checkpoints have, which stay damaged. A change that's
+  refused copies nothing.
 - The store's files keep their mode and group, and their owner if the command is run as root.
 - A checkpoint's name follows the rules for an entry's, so a bad one is a bad command line. A name
   that's forgotten and used again is listed as the newest.
@@ -82,4 +83,5 @@
 - A damaged checkpoint is damage to the store: `check` and `compact` exit with 3, and no space is
   reclaimed, until the last one is forgotten. It stops no `forget`, though a failed read does, and
   so may damage to today's tree or to the list of checkpoints.
-- `restore` and `undelete` don't verify that what they bring back is sound.
+- `restore` and `undelete` don't verify that what they bring back is sound. After the `restore` of a
+  damaged checkpoint, restoring a sound one brings that one's tree back.

@@ -108,6 +108,17 @@ its parent's id differs, so one that was only carried along has no line.
 `restore` brings entries back with their old ids, and never lets an id be given out again. It keeps
 every checkpoint, so you can go forward again, but changes that no checkpoint has are lost.
 
+To be as quick as a move, **`restore` doesn't verify the checkpoint**. It can exit with 0 and leave
+you with a damaged tree. So make a checkpoint first, and if the restored tree turns out to be
+damaged, `restore safe` brings the sound one back.
+
+    $ subtree demo checkpoint safe && subtree demo restore before
+    $ subtree demo restore safe
+
+`check` names the oldest damaged checkpoint, if today's tree is sound. While there's one, `check`
+and `compact` exit with 3, and no space is reclaimed. You can `forget` them in any order, and then
+the store is sound again.
+
 `undelete` brings back one file or folder, and keeps all the work that's been done since. ENTRY is
 looked up in the checkpoint. It goes into the folder that held it then, wherever that is now, and
 all that comes back has its old id, kind and name.
@@ -246,6 +257,7 @@ Reading the option, how a line is split into words, and which fault is reported 
   it would in today's tree.
 - That damage is reported: flipped bits, short or missing files, values that can't be decoded, and
   records or an index with a loop in them.
+- That damaged checkpoints can be forgotten, and a sound one restored, also in a hard-linked copy.
 - That a command keeps to one store while another takes its name, and that files keep their
   permissions.
 - That hard-linked copies keep their own trees, with changes and compactions in any order, at the

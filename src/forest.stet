@@ -175,6 +175,7 @@ pub fn Forest.restore(edit self, name: Name) {
   @today.switch_to(root)
   records.retire_ids(edit @today, first_free)
   @usage = @usage.after_restore(size_of(root))
+  @on_checkpoint_damage = :go_on  // This may be the way back from restoring a damaged one.
 }
 
 // Puts an entry that a checkpoint has back in today's tree, with what was beneath it, and returns
