@@ -1,0 +1,63 @@
+#!/usr/bin/env python3
+# Compares the time that the built program, $PROGRAM, takes to check a store with the time that its
+# trees take alone. It counts processor time, which other programs hardly affect.
+import os
+import random
+import resource
+import shutil
+import subprocess
+import tempfile
+
+PROGRAM = os.environ["PROGRAM"]
+FILES, FOLDERS = 100_000, 1000
+rng = random.Random(1)
+
+
+def run(*words, lines=()):
+    script = "".join(f"{line}\n" for line in lines)
+    subprocess.run([PROGRAM, *words], input=script.encode(), stdout=subprocess.DEVNULL, check=True)
+
+
+def seconds_to_check(stores):
+    started = resource.getrusage(resource.RUSAGE_CHILDREN)
+    for store in stores:
+        run(store, "check")
+    ended = resource.getrusage(resource.RUSAGE_CHILDREN)
+    return ended.ru_utime + ended.ru_stime - started.ru_utime - started.ru_stime
+
+
+# Makes a store from these batches, with a checkpoint between each two. Checking it may take `limit`
+# times as long as checking each of its trees in a store with no checkpoints.
+def expect_at_most(limit, title, batches):
+    with tempfile.TemporaryDirectory(dir=".") as folder:
+        store, plain, trees = f"{folder}/store", f"{folder}/plain", []
+        run(store, "init")
+        run(plain, "init")
+        for number, lines in enumerate(batches):
+            if number > 0:
+                run(store, "checkpoint", f"c{number}")
+            run(store, "batch", lines=lines)
+            run(plain, "batch", lines=lines)
+            trees.append(shutil.copytree(plain, f"{folder}/tree{number}"))
+
+        # The middle one of three isn't swayed by a burst of other work.
+        ratio = sorted(seconds_to_check([store]) / seconds_to_check(trees) for _ in range(3))[1]
+
+    print(f"{title}: {ratio:.2f} times as long as the trees alone")
+    assert ratio <= limit
+
+
+def any_folder():
+    return f"@{rng.randint(1, FOLDERS)}"
+
+
+def scattered_tree():
+    folders = [f"mkdir /d{number}" for number in range(FOLDERS)]
+    return folders + [f"create {any_folder()}/f{number}" for number in range(FILES)]
+
+
+def moves(count):
+    return [f"move @{FOLDERS + rng.randint(1, FILES)} {any_folder()}" for _ in range(count)]
+
+
+expect_at_most(1.5, "1% moved", [scattered_tree()] + [moves(FILES // 100) for _ in range(5)])
