@@ -46,7 +46,7 @@ fn keep(name: Name) {
 fn long_name(number: Int) -> Name { "{number}{"-".repeat(1100)}" }
 
 // Makes a sound tree of 30 entries, with a checkpoint named sound, and returns the entries.
-fn create_sound(edit rng: random.Rng) -> List<Entry> {
+fn create_sound(edit rng: random.Rng, has_bulk: Bool) -> List<Entry> {
   var written = List<Entry>(), folders: List<Id> = [root]
   store.create("store")
   store.change(
@@ -61,8 +61,20 @@ fn create_sound(edit rng: random.Rng) -> List<Entry> {
     },
   )
 
+  if has_bulk { add_bulk() }
   keep("sound")
   written
+}
+
+// Adds so many files that a few changes leave nearly all of the tree's leaves as they were.
+fn add_bulk() {
+  store.change(
+    "store",
+    (edit db) => for _ in 0..200 {
+      id = records.allocate_id(edit db)
+      records.add(edit db, Entry { id, kind: :file, parent: root, name: long_name(id) })
+    },
+  )
 }
 
 // Writes to the records and the index without the rules, so the result may or may not be a tree.
@@ -88,9 +100,9 @@ fn passes(work: fn() -> Int fails store.Problem | Damaged | io.Error) -> Bool {
   true
 }
 
-test "a checkpoint passes just if its tree would pass as today's" (seed: u32) {
+test "a checkpoint passes just if its tree would pass as today's" (seed: u32, has_bulk: Bool) {
   var rng = random.new(seed)
-  written = create_sound(edit rng)
+  written = create_sound(edit rng, has_bulk)
   for _ in 0..10 {
     store.change(
       "store",
@@ -120,7 +132,7 @@ test "a checkpoint that has given out an id which today's tree could give again 
 
 test "damage to any node of the catalog, a checkpoint or today's tree is found" {
   var rng = random.new(1)
-  written = create_sound(edit rng)
+  written = create_sound(edit rng, false)
   for entry in written.reversed().first_items(3) {
     store.change("store", (edit db) => records.remove(edit db, entry))
     keep(entry.name)
@@ -148,6 +160,7 @@ test "a cycle that only a checkpoint has is found" {
     },
   )
 
+  if each(false, true) { add_bulk() }
   keep("sound")
   store.change("store", (edit db) => {
     records.remove(edit db, outer)
@@ -158,5 +171,33 @@ test "a cycle that only a checkpoint has is found" {
   store.change_forest("store", (edit trees) => trees.restore("sound"))
   expect check_forest(store.snapshot_forest("store")) fails Damaged {
     reason: "in checkpoint looped, some entries can't be reached from the root",
+  }
+}
+
+test "a key that's no record and no part of the index is found in a checkpoint" {
+  var rng = random.new(1)
+  _ = create_sound(edit rng, each(false, true))
+  store.change("store", (edit db) => db.put(each("", "d", "next", "x12345678name"), "?"))
+  keep("stray")
+  store.change_forest("store", (edit trees) => trees.restore("sound"))
+  expect check_forest(store.snapshot_forest("store")) fails Damaged { .. }
+}
+
+test "damage is found in each node that a checkpoint doesn't share with the one before" {
+  var rng = random.new(1)
+  written = create_sound(edit rng, true)
+  start = io.read("store/data.1").size.round_up(4096)  // Each change starts on a new block.
+  store.change("store", (edit db) => records.remove(edit db, written[29]))
+  end = io.read("store/data.1").size
+  keep("alike")
+  store.change_forest("store", (edit trees) => trees.restore("sound"))
+  expect check_forest(store.snapshot_forest("store")) == 230 and start < end
+
+  intact = io.read("store/data.1")
+  for at in start..end by 499 {
+    var flipped = copy intact
+    flipped[at] ^= 1
+    io.save("store/data.1", flipped)
+    expect check_forest(store.snapshot_forest("store")) fails Damaged { .. }
   }
 }

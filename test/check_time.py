@@ -9,7 +9,7 @@ import subprocess
 import tempfile
 
 PROGRAM = os.environ["PROGRAM"]
-FILES, FOLDERS = 100_000, 1000
+FILES, FOLDERS = 50_000, 500
 rng = random.Random(1)
 
 
@@ -28,7 +28,7 @@ def seconds_to_check(stores):
 
 # Makes a store from these batches, with a checkpoint between each two. Checking it may take `limit`
 # times as long as checking each of its trees in a store with no checkpoints.
-def expect_at_most(limit, title, batches):
+def is_quick(limit, title, batches):
     with tempfile.TemporaryDirectory(dir=".") as folder:
         store, plain, trees = f"{folder}/store", f"{folder}/plain", []
         run(store, "init")
@@ -44,7 +44,7 @@ def expect_at_most(limit, title, batches):
         ratio = sorted(seconds_to_check([store]) / seconds_to_check(trees) for _ in range(3))[1]
 
     print(f"{title}: {ratio:.2f} times as long as the trees alone")
-    assert ratio <= limit
+    return ratio <= limit
 
 
 def any_folder():
@@ -60,4 +60,19 @@ def moves(count):
     return [f"move @{FOLDERS + rng.randint(1, FILES)} {any_folder()}" for _ in range(count)]
 
 
-expect_at_most(1.5, "1% moved", [scattered_tree()] + [moves(FILES // 100) for _ in range(5)])
+def chain(first_id):
+    return ["mkdir /top"] + [f"mkdir @{id}/d" for id in range(first_id, first_id + FILES - 1)]
+
+
+flat = ["mkdir /top"] + [f"create /top/f{number}" for number in range(FILES)]
+delete = ["delete -r /top"]
+
+# Checkpoints that are nearly alike have to be far quicker than their trees.
+results = [is_quick(0.4, "2 moves apart", [scattered_tree()] + [moves(2) for _ in range(15)])]
+for count in (15, 50, 150, 500, 15_000):
+    batches = [scattered_tree()] + [moves(count) for _ in range(5)]
+    results.append(is_quick(1.5, f"{count} moves apart", batches))
+
+results.append(is_quick(1.5, "emptied and filled", [flat, delete, flat, delete, []]))
+results.append(is_quick(1.5, "a deep chain, replaced", [chain(1), delete + chain(FILES + 1), delete]))
+assert all(results)
