@@ -85,3 +85,5 @@
   so may damage to today's tree or to the list of checkpoints.
 - `restore` and `undelete` don't verify that what they bring back is sound. After the `restore` of a
   damaged checkpoint, restoring a sound one brings that one's tree back.
+- A checkpoint adds no more time to `check` than about what its tree would take alone, and far less
+  if it's a few moves from the one before.

@@ -153,8 +153,9 @@ waiting.
 No node is overwritten, so a checkpoint is just the root that the tree had, kept by name in a second
 B+ tree (src/forest.stet). The trees share the nodes that no change has touched, and a compaction
 copies each of those once. `diff` skips the nodes that two trees share, and `check` verifies each
-checkpoint where it differs from the one before. With checkpoints, the amount of garbage is an
-estimate, so a compaction may come early, but never late (src/usage.stet).
+checkpoint where it differs from the one before, or whole if they differ widely. With checkpoints,
+the amount of garbage is an estimate, so a compaction may come early, but never late
+(src/usage.stet).
 
 On one machine, a million entries took 75 MB. Loading them took 2 s and 370 MB of memory, since a
 batch is held in memory until it commits. A move took under 10 ms, and a compaction 0.14 s. A move

@@ -154,10 +154,15 @@ fn scan_in<E>(
   true
 }
 
-// Visits each key and value that just one of this tree and another in its file has, in no order.
-// It also visits, from both trees, the others that are in the same leaves.
-pub fn BTree.scan_unshared<E>(self, other: Extent?, visit: fn([u8], [u8]) fails E) {
-  for leaf in @reader.unshared_leaves(@saved_root(), other) {
+// The leaves that just one of this tree and another in its file has, in no order. They hold each
+// key and value that just one has, and usually others too.
+pub fn BTree.unshared_leaves(self, other: Extent?) -> List<Extent> {
+  @reader.unshared_leaves(@saved_root(), other)
+}
+
+// Visits the keys and values in some leaves of this tree's file.
+pub fn BTree.scan_leaves<E>(self, leaves: [Extent], visit: fn([u8], [u8]) fails E) {
+  for leaf in leaves {
     cells = @reader.read(leaf).cells
     for index in 0..cells.count() { visit(cells.key(index), cells.value(index)) }
   }

@@ -171,7 +171,8 @@ test "a scan of what two trees don't share finds all that differs, and skips mos
   tree.put(changed, "new")
 
   var visited = List<(List<u8>, Text)>()
-  reopened(tree)
-    .scan_unshared(original, (key, value) => visited.push((copy key, value.utf8_lossy())))
+  tree = reopened(tree)
+  leaves = tree.unshared_leaves(original)
+  tree.scan_leaves(leaves, (key, value) => visited.push((copy key, value.utf8_lossy())))
   expect visited.has((removed, "old")) and visited.has((changed, "new")) and visited.size < 64
 }

@@ -3,9 +3,13 @@
 import ./btree { BTree }
 import ./entries { Entry, Id, root }
 import ./forest { Forest }
-import ./nodes { Damaged }
+import ./nodes { Damaged, Extent }
 import ./records
 import ./walk { Walk }
+
+// For each byte of the leaves that it's given, `check_changes` takes up to about this many times as
+// long as `check` does for a byte of its tree.
+const cost_of_changes = 3
 
 // Returns the number of entries in today's tree, without the root.
 pub fn check_forest(take trees: Forest) -> Int {
@@ -13,12 +17,11 @@ pub fn check_forest(take trees: Forest) -> Int {
   next_id = records.next_id(edit trees.today)
   checkpoints = trees.checkpoints()
 
-  // Checkpoints are mostly alike, so each is checked where it differs from the one before it.
   var (earlier, db) = trees.into_pair()
   earlier.switch_to(none)
   for checkpoint in checkpoints {
     db.switch_to(checkpoint.root)
-    check_changes(edit db, edit earlier, next_id) catch Damaged(damage) {
+    check_checkpoint(edit db, edit earlier, next_id) catch Damaged(damage) {
       fail Damaged { reason: "in checkpoint {checkpoint.name}, {damage.reason}" }
     }
 
@@ -55,16 +58,27 @@ fn unreachable() -> Damaged {
   Damaged { reason: "some entries can't be reached from the root" }
 }
 
-// Finds whatever `check` would, if `earlier` is an older tree that has passed.
-fn check_changes(edit db: BTree, edit earlier: BTree, todays_next_id: Id) {
+// `earlier` is the checkpoint before this one, which has passed, or else an empty tree.
+fn check_checkpoint(edit db: BTree, edit earlier: BTree, todays_next_id: Id) {
   next_id = records.next_id(edit db)
   if not records.next_id(edit earlier) <= next_id <= todays_next_id {
     fail Damaged { reason: "the next id is out of order" }
   }
 
+  unshared = earlier.unshared_leaves(db.saved_root())
+  tree_size = db.saved_root()?.subtree_size else 0
+  if unshared.sum(leaf => leaf.size) * cost_of_changes < tree_size {
+    check_changes(edit db, earlier, unshared, next_id)
+  } else {
+    _ = check(edit db)
+  }
+}
+
+// Finds whatever `check` would, given the leaves that it doesn't share with a tree that has passed.
+fn check_changes(edit db: BTree, earlier: BTree, unshared: [Extent], next_id: Id) {
   // What's seen may be from either tree, so it only tells which id and which place to look at.
   var reached = Set.of([root])
-  records.scan_unshared(earlier, db.saved_root(), seen => {
+  records.scan_leaves(earlier, unshared, seen => {
     by_id = records.entry(edit db, seen.id)
     if by_id is some(entry) {
       check_entry(edit db, entry, next_id)

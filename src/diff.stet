@@ -23,7 +23,8 @@ fn compare(before: Entry?, after: Entry?) -> Difference? {
 // The ids of all the entries that differ, and of some of their neighbors, in rising order.
 fn candidates(before: BTree, after: BTree) -> List<Id> {
   var ids = List<Id>()
-  records.scan_unshared(before, after.saved_root(), entry => ids.push(entry.id))
+  leaves = before.unshared_leaves(after.saved_root())
+  records.scan_leaves(before, leaves, entry => ids.push(entry.id))
   ids.sort()
   ids.dedup()
   ids

@@ -92,10 +92,9 @@ fn name_in(key: [u8]) -> Name? { Name.of(try key[id_key_size..].utf8()) }
 
 fn id_in(key: [u8]) -> Id? { Id.of(try key.be64(1)) }
 
-// Visits what the records and the index say wherever this tree and another may differ. So an entry
-// that differs is visited as each tree has it, and some that don't are visited too.
-pub fn scan_unshared<E>(db: BTree, other: Extent?, visit: fn(Entry) fails E) {
-  db.scan_unshared(other, (key, value) => {
+// Visits what the records and the index say in these leaves, which may be from several trees.
+pub fn scan_leaves<E>(db: BTree, leaves: [Extent], visit: fn(Entry) fails E) {
+  db.scan_leaves(leaves, (key, value) => {
     if key == next_id_key { return }
 
     id = id_in(key) else fail unreadable("a key")
@@ -130,8 +129,12 @@ pub fn remove(edit db: BTree, gone: Entry) {
 pub fn counts(edit db: BTree) -> (Int, Int) {
   var recorded = 0, indexed = 0
   db.scan("", (key, _) => {
-    if key.starts_with("e") { recorded += 1 }
-    if key.starts_with("c") { indexed += 1 }
+    match key {
+      ['e', ..] => recorded += 1
+      ['c', ..] => indexed += 1
+      else => if key != next_id_key { fail unreadable("a key") }
+    }
+
     true
   })
 
