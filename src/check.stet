@@ -77,8 +77,10 @@ fn check_checkpoint(edit db: BTree, edit earlier: BTree, todays_next_id: Id) {
 // Finds whatever `check` would, given the leaves that it doesn't share with a tree that has passed.
 fn check_changes(edit db: BTree, earlier: BTree, unshared: [Extent], next_id: Id) {
   // What's seen may be from either tree, so it only tells which id and which place to look at.
-  var reached = Set.of([root])
+  var reached = Set.of([root]), handled = Set<Entry>()
   records.scan_leaves(earlier, unshared, seen => {
+    if not handled.add(seen) { return }  // Each tree's records and index may all have it.
+
     by_id = records.entry(edit db, seen.id)
     if by_id is some(entry) {
       check_entry(edit db, entry, next_id)
