@@ -162,8 +162,12 @@ batch is held in memory until it commits. A move took under 10 ms, and a compact
 or a rename reads each folder above its destination, which takes about 3 ms at a depth of 10,000.
 At a million entries, `checkpoint` and `restore` took as long as a move, and a hundred checkpoints,
 one move apart, added 4% to the compacted store. `forget` reads the branches of all the other trees,
-which took 4 ms there. `check` took 1.6 s, where the tree alone took 0.5 s. `undelete` holds the
-subtree in memory. It took 4 ms for a hundred of those entries, and 1.4 s and 350 MB for them all.
+which took 4 ms there. `undelete` holds the subtree in memory. It took 4 ms for a hundred of those
+entries, and 1.4 s and 350 MB for them all.
+
+`check` took 0.5 s for that tree alone, and 3 s for a million files in random folders. A checkpoint
+adds at most about its own tree's time, and little if it's a few moves from the one before. With
+twenty of them, each 10,000 random moves apart, the 3 s became a minute (slow/check_time.sh).
 
 ## What's proved, and what's tested
 ### Where the proofs stop
@@ -255,7 +259,7 @@ Reading the option, how a line is split into words, and which fault is reported 
   whole tree, as are `restore`, `undelete` and `forget`. Real kills are in test/checkpoints.py and
   test/undelete.py.
 - The room that checkpoints take, and that it's reclaimed. That `check` finds in a checkpoint what
-  it would in today's tree.
+  it would in today's tree, and how long that takes (test/check_time.py).
 - That damage is reported: flipped bits, short or missing files, values that can't be decoded, and
   records or an index with a loop in them.
 - That damaged checkpoints can be forgotten, and a sound one restored, also in a hard-linked copy.
