@@ -1,12 +1,7 @@
 # Notes
 
 ## Open questions about the spec
-- What should `undelete` do if another entry has taken the name in that folder? The ticket doesn't
-  say, and rules 2 and 12 leave no room for both. Today it's refused, after the ticket's four
-  refusals, and works once the other entry is renamed or moved.
-- What should `undelete` do with a folder that was moved out before the delete, and has lost entries
-  since? By rule 12 the folder stays where it is. Today it also stays as it is, since deleting from
-  it was later work too. What it has lost can be brought back by an `undelete` of its own.
+None.
 
 ## Rules that must always hold
 1. No folder is ever inside itself: every entry can be reached from the root.

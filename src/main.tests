@@ -966,6 +966,23 @@ test "an undelete leaves a folder that was moved out as it is now" with scenario
   })
 }
 
+test "an undelete needs its name to be free, and refills no folder that moved out" with scenarios {
+  scenarios.run(main, autostart: false, () => {
+    expect output_of("init") == ""
+    setup = "mkdir /a\nmkdir /a/b\ncreate /a/b/c\ncreate /a/f\nmkdir /k\n"
+    expect output_of("batch", setup) == "@1\n@2\n@3\n@4\n@5\n"
+    expect output_of("checkpoint before") == ""
+
+    later_work = "move /a/b /k\ndelete /k/b/c\ndelete -r /a\nmkdir /a\nend\n"
+    expect output_of("batch --require-end", later_work) == "@6\n"
+    expect_refusal("undelete before /a", "the folder already has an entry named a")
+    expect output_of("rename /a other") == ""
+    expect output_of("undelete before /a") == "@1\tfolder\t/a\n"
+    expect output_of("diff before")
+      == "moved\t@2\tfolder\t/a/b\t/k/b\ndeleted\t@3\tfile\t/a/b/c\nadded\t@6\tfolder\t/other\n"
+  })
+}
+
 test "an entry can come back beneath a folder that it used to hold" with scenarios {
   with_sample(() => {
     _ = output_of("mkdir /a/b/d") + output_of("checkpoint x")
