@@ -58,7 +58,8 @@ None.
   that meets damage may already have printed some lines.
 - Damage isn't repaired or salvaged. Unless `restore` and `forget` can leave it behind, a backup has
   to be put back. A store that has lost its `head` is damaged, and `init` won't write over its data.
-- STORE may be a link, but the files in it may not be symbolic links.
+- STORE may be a link, but the files in it may not be symbolic links. A store is known by its
+  folder, so a waiting command can't tell if the files in that are replaced by hand.
 - A batch that's waiting for input holds up no writer, and builds on what they confirm meanwhile.
   If STORE doesn't exist, it's refused without reading any.
 - The first change to a store that shares its data file copies the whole tree, even if it changes

@@ -74,5 +74,5 @@ for count in (15, 50, 150, 500, 15_000):
     results.append(is_quick(1.5, f"{count} moves apart", batches))
 
 results.append(is_quick(1.5, "emptied and filled", [flat, delete, flat, delete, []]))
-results.append(is_quick(1.5, "a deep chain, replaced", [chain(1), delete + chain(FILES + 1), delete]))
+results.append(is_quick(1.5, "deep chains", [chain(1), delete + chain(FILES + 1), delete]))
 assert all(results)
