@@ -7,7 +7,7 @@ import ./nodes { Extent, Link, Node, OnDamage }
 const split_weight = 4096
 const merge_weight = split_weight / 4
 
-pub type BTree {
+pub unique type BTree {
   root: Link,
   reader: nodes.Reader,
   pub readonly writes: ProofOnly<List<Write>> = proof_only([]),  // Those since it was opened.
@@ -37,8 +37,8 @@ pub spec fn acts_as_map(saved: Contents) -> Bool {
   every BTree.get(tree, key) returned value { value == tree.contents(saved).get(key) }
 }
 
-// A tree that has never been written has no root.
-pub fn BTree.new(take file: io.File, root: Extent?) -> BTree {
+// A tree that has never been written has no root. It borrows the file, which other trees may share.
+pub fn BTree.new(file: io.File, root: Extent?) -> BTree {
   BTree { root: link_to(root), reader: nodes.Reader(file) }
 }
 

@@ -6,13 +6,12 @@ with Fs, Disk, FileInfo, FileControl = FakeDisk.new()
 type Model = Map<List<u8>, List<u8>>
 type Step = put(u8, List<u8>) | remove(u8) | reopen
 
-fn empty_tree() -> BTree { BTree(io.open_to_write("data"), none) }
-
-fn reopened(take tree: BTree) -> BTree {
+// Writes the tree's changes to its file, and returns the new root.
+fn written(take tree: BTree) -> Extent {
   var writer = nodes.Writer(io.open_to_write("data"), io.open("data").size())
   root = tree.write_changes(edit writer)
   _ = writer.finish()
-  BTree(io.open("data"), root)
+  root
 }
 
 // Most of these keys are long, so that a few of them make a tree of several levels.
@@ -59,7 +58,8 @@ fn expect_agreement(edit tree: BTree, model: Model) {
 }
 
 fn take_steps(steps: [Step]) {
-  var tree = empty_tree(), model = Model()
+  file = io.open_to_write("data")
+  var tree = BTree(file, none), model = Model()
   for step in steps {
     match step {
       :put(number, value) => {
@@ -74,7 +74,7 @@ fn take_steps(steps: [Step]) {
         model.swap_remove(key_for(number))
         expect tree.get(key_for(number)) is none
       }
-      :reopen => tree = reopened(tree)
+      :reopen => tree = BTree(file, written(tree))
     }
   }
 
@@ -105,7 +105,8 @@ test "a tree of many levels agrees with a Map as puts and removals are mixed" (s
 }
 
 test "a scan stops when it's told to" {
-  var tree = empty_tree(), visits = 0
+  file = io.open_to_write("data")
+  var tree = BTree(file, none), visits = 0
   for number in 0..50 { tree.put(key_for(number), "") }
   tree.scan("", (_, _) => {
     visits += 1
@@ -128,21 +129,23 @@ test "a tree of many levels agrees with a Map as it shrinks" {
 }
 
 test "removing every key leaves one empty leaf" {
-  var tree = empty_tree()
+  file = io.open_to_write("data")
+  var tree = BTree(file, none)
   for number in 0..100 { tree.put(key_for(number), "") }
-  tree = reopened(tree)
+  tree = BTree(file, written(tree))
   for number in 0..100 { tree.remove(key_for(number)) }
   expect tree.root == :changed(Node {})
 }
 
 test "trees that share nodes still share them when they're copied to another file" {
-  var tree = empty_tree(), model = Model()
+  file = io.open_to_write("data")
+  var tree = BTree(file, none), model = Model()
   for number in 0..100 {
     tree.put(key_for(number), [])
     model[key_for(number)] = []
   }
 
-  tree = reopened(tree)
+  tree = BTree(file, written(tree))
   original = tree.saved_root() else panic("the tree has been saved")
   tree.remove(key_for(7))
 
@@ -151,7 +154,8 @@ test "trees that share nodes still share them when they're copied to another fil
   newer = tree.write_all(edit writer)
   expect writer.finish() < older.subtree_size * 5 / 4
 
-  var copied = BTree(io.open("copy"), older)
+  other_file = io.open("copy")
+  var copied = BTree(other_file, older)
   expect_agreement(edit copied, model)
   copied.switch_to(newer)
   model.swap_remove(key_for(7))
@@ -161,9 +165,10 @@ test "trees that share nodes still share them when they're copied to another fil
 test "a scan of what two trees don't share finds all that differs, and skips most else" (
   seed: u32,
 ) {
-  var rng = random.new(seed), tree = empty_tree()
+  file = io.open_to_write("data")
+  var rng = random.new(seed), tree = BTree(file, none)
   for number in 0..256 { tree.put(key_for(number), "old") }
-  tree = reopened(tree)
+  tree = BTree(file, written(tree))
   original = tree.saved_root()
 
   (removed, changed) = (key_for(rng.below(128)), key_for(128 + rng.below(200)))
@@ -171,7 +176,7 @@ test "a scan of what two trees don't share finds all that differs, and skips mos
   tree.put(changed, "new")
 
   var visited = List<(List<u8>, Text)>()
-  tree = reopened(tree)
+  tree = BTree(file, written(tree))
   leaves = tree.unshared_leaves(original)
   tree.scan_leaves(leaves, (key, value) => visited.push((copy key, value.utf8_lossy())))
   expect visited.has((removed, "old")) and visited.has((changed, "new")) and visited.size < 64

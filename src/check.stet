@@ -17,8 +17,8 @@ pub fn check_forest(take trees: Forest) -> Int {
   next_id = records.next_id(edit trees.today)
   checkpoints = trees.checkpoints()
 
-  var (earlier, db) = trees.into_pair()
-  earlier.switch_to(none)
+  // These are switched and not opened afresh, so that they keep the nodes that they've cached.
+  var earlier = trees.open(none), db = trees.open(none)
   for checkpoint in checkpoints {
     db.switch_to(checkpoint.root)
     check_checkpoint(edit db, edit earlier, next_id) catch Damaged(damage) {

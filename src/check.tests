@@ -10,7 +10,8 @@ const outer = Entry { id: 1, kind: :folder, parent: root, name: "outer" }
 const inner = Entry { id: 2, kind: :folder, parent: 1, name: "inner" }
 
 fn checked(written: [Entry]) -> Int {
-  var db = BTree(io.open_to_write("data"), none)
+  file = io.open_to_write("data")
+  var db = BTree(file, none)
   for _ in 0..2 { _ = records.allocate_id(edit db) }
   for entry in written { records.add(edit db, entry) }
   check(edit db)
@@ -36,6 +37,11 @@ test "an old path that was left in the index is found" {
 
 test "an id that could be given out again is found" {
   expect checked([Entry { ..outer, id: 3 }]) fails Damaged { reason: "@3 was never given out" }
+}
+
+fn check_store() -> Int {
+  snapshot = store.snapshot("store")
+  check_forest(snapshot.trees())
 }
 
 fn keep(name: Name) {
@@ -111,11 +117,12 @@ test "a checkpoint passes just if its tree would pass as today's" (seed: u32, ha
       },
     )
 
-    var db = store.snapshot("store")
+    snapshot = store.snapshot("store")
+    var db = snapshot.tree()
     is_sound = passes(() => check(edit db))
     keep("meddled")
     store.change_forest("store", (edit trees) => trees.restore("sound"))
-    expect passes(() => check_forest(store.snapshot_forest("store"))) == is_sound
+    expect passes(check_store) == is_sound
     store.change_forest("store", (edit trees) => trees.forget("meddled"))
   }
 }
@@ -125,9 +132,7 @@ test "a checkpoint that has given out an id which today's tree could give again 
   store.change("store", (edit db) => _ = records.allocate_id(edit db))
   keep("ahead")
   store.change("store", (edit db) => db.switch_to(none))
-  expect check_forest(store.snapshot_forest("store")) fails Damaged {
-    reason: "in checkpoint ahead, the next id is out of order",
-  }
+  expect check_store() fails Damaged { reason: "in checkpoint ahead, the next id is out of order" }
 }
 
 test "damage to any node of the catalog, a checkpoint or today's tree is found" {
@@ -139,13 +144,13 @@ test "damage to any node of the catalog, a checkpoint or today's tree is found" 
   }
 
   store.compact("store")  // Every byte of the file is now in use.
-  expect check_forest(store.snapshot_forest("store")) == 27
+  expect check_store() == 27
   intact = io.read("store/data.2")
   for at in 0..intact.size by 499 {
     var flipped = copy intact
     flipped[at] ^= 1
     io.save("store/data.2", flipped)
-    expect check_forest(store.snapshot_forest("store")) fails Damaged { .. }
+    expect check_store() fails Damaged { .. }
     expect store.compact("store") fails Damaged { .. }
   }
 }
@@ -169,7 +174,7 @@ test "a cycle that only a checkpoint has is found" {
 
   keep("looped")
   store.change_forest("store", (edit trees) => trees.restore("sound"))
-  expect check_forest(store.snapshot_forest("store")) fails Damaged {
+  expect check_store() fails Damaged {
     reason: "in checkpoint looped, some entries can't be reached from the root",
   }
 }
@@ -180,7 +185,7 @@ test "a key that's no record and no part of the index is found in a checkpoint" 
   store.change("store", (edit db) => db.put(each("", "d", "next", "x12345678name"), "?"))
   keep("stray")
   store.change_forest("store", (edit trees) => trees.restore("sound"))
-  expect check_forest(store.snapshot_forest("store")) fails Damaged { .. }
+  expect check_store() fails Damaged { .. }
 }
 
 test "damage is found in each node that a checkpoint doesn't share with the one before" {
@@ -191,13 +196,13 @@ test "damage is found in each node that a checkpoint doesn't share with the one 
   end = io.read("store/data.1").size
   keep("alike")
   store.change_forest("store", (edit trees) => trees.restore("sound"))
-  expect check_forest(store.snapshot_forest("store")) == 230 and start < end
+  expect check_store() == 230 and start < end
 
   intact = io.read("store/data.1")
   for at in start..end by 499 {
     var flipped = copy intact
     flipped[at] ^= 1
     io.save("store/data.1", flipped)
-    expect check_forest(store.snapshot_forest("store")) fails Damaged { .. }
+    expect check_store() fails Damaged { .. }
   }
 }

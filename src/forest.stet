@@ -36,21 +36,17 @@ pub fn Summary.live_size(self, tree_size: Size) -> Int {
 pub type Forest {
   pub today: BTree,
   catalog: BTree,
+  file: read io.File,
   next_number: Size,
   usage: Usage,
   on_checkpoint_damage: OnDamage = :stop,  // What `write_all` does about it.
 }
 
-// Both files are the data file.
-pub fn Forest.new(
-  take tree_file: io.File,
-  take catalog_file: io.File,
-  root: Extent?,
-  summary: Summary?,
-) -> Forest {
+pub fn Forest.new(file: io.File, root: Extent?, summary: Summary?) -> Forest {
   Forest {
-    today: BTree(tree_file, root),
-    catalog: BTree(catalog_file, summary?.catalog),
+    today: BTree(file, root),
+    catalog: BTree(file, summary?.catalog),
+    file,
     next_number: summary?.next_number else 0,
     usage: summary?.usage else Usage {},
   }
@@ -78,14 +74,14 @@ fn decode(name: Name, value: [u8]) -> Checkpoint {
 }
 
 fn Forest.save(edit self, checkpoint: Checkpoint) {
-  claim @today.writes == old @today.writes
+  claim identical(@today, old @today)
 
   Checkpoint { name, number, root } = checkpoint
   @catalog.put(name, bytes.encode(SavedCheckpoint { number, root }))
 }
 
 pub fn Forest.find(edit self, name: Name) -> Checkpoint {
-  claim @today.writes == old @today.writes and @catalog.writes == old @catalog.writes
+  claim identical(@today, old @today) and @catalog.writes == old @catalog.writes
   claim every saved: Contents {
     if acts_as_map(saved) {
       (if succeeds {
@@ -100,7 +96,7 @@ pub fn Forest.find(edit self, name: Name) -> Checkpoint {
 
 // Returns the checkpoints, oldest first.
 pub fn Forest.checkpoints(edit self) -> List<Checkpoint> {
-  claim @today.writes == old @today.writes and @catalog.writes == old @catalog.writes
+  claim identical(@today, old @today) and @catalog.writes == old @catalog.writes
 
   var found = List<Checkpoint>()
   @catalog.scan("", (key, value) => {
@@ -115,16 +111,13 @@ pub fn Forest.checkpoints(edit self) -> List<Checkpoint> {
 
 fn name_in(key: [u8]) -> Name? { Name.of(try key.utf8()) }
 
-// Returns two trees to be read side by side, each of which starts as today's.
-pub fn Forest.into_pair(take self) -> (BTree, BTree) {
-  @catalog.switch_to(@today.saved_root())
-  Forest { today, catalog, .. } = take self
-  (today, catalog)
-}
+// Opens the tree that has this root, or an empty one, to be read. It borrows from the forest, so it
+// can't take the place of today's tree.
+pub fn Forest.open(self, root: Extent?) -> BTree { BTree(@file, root) }
 
 // Makes a checkpoint of today's tree, which mustn't have changes that are still to be written.
 pub fn Forest.keep(edit self, name: Name) {
-  claim @today.writes == old @today.writes
+  claim identical(@today, old @today)
   claim every saved: Contents {
     if acts_as_map(saved) {
       if (old self).has_name(saved, name) { fails } else { never fails Refusal(_) }
@@ -179,7 +172,7 @@ pub fn Forest.restore(edit self, name: Name) {
 }
 
 // Puts an entry that a checkpoint has back in today's tree, with what was beneath it, and returns
-// it. Today's tree mustn't have changes that are still to be written.
+// it.
 pub fn Forest.undelete(edit self, name: Name, address: Address) -> Entry {
   claim @catalog.writes == old @catalog.writes
 
@@ -199,10 +192,8 @@ pub fn Forest.undelete(edit self, name: Name, address: Address) -> Entry {
   subtree.top
 }
 
-// Today's tree lends its file to the checkpoint, and is switched back even after a failure.
 fn Forest.read_subtree(edit self, name: Name, address: Address) -> tree.Subtree {
-  claim @catalog.writes == old @catalog.writes
-  claim @today.saved_root() == (old self).today.saved_root()
+  claim identical(@today, old @today) and @catalog.writes == old @catalog.writes
   claim before tree.read_subtree(db, given) {
     last Forest.find(_, name) returned found and db.saved_root() == found.root and given == address
   }
@@ -210,21 +201,15 @@ fn Forest.read_subtree(edit self, name: Name, address: Address) -> tree.Subtree 
   claim if succeeds { last tree.read_subtree returned found and result == found }
   claim BTree.put never called and BTree.remove never called
 
-  todays_root = @today.saved_root()
-  @today.switch_to(@find(name).root)
-  subtree = tree.read_subtree(edit @today, address) catch e {
-    @today.switch_to(todays_root)
-    fail e
-  }
-
-  @today.switch_to(todays_root)
-  subtree
+  root = @find(name).root
+  var kept = @open(root)
+  tree.read_subtree(edit kept, address)
 }
 
 // Removes a checkpoint. Only a walk over the other trees can tell how much room that frees.
 // It's the way to be rid of a damaged checkpoint, so damage in the others doesn't stop it.
 pub fn Forest.forget(edit self, name: Name) {
-  claim @today.writes == old @today.writes
+  claim identical(@today, old @today)
   claim every saved: Contents {
     if succeeds {
       keeps_others(old self, self, saved, name) and not @has_name(saved, name)
@@ -256,7 +241,7 @@ pub data Written { root: Extent, checkpoints: Summary? }
 
 // Writes the nodes that have changed.
 pub fn Forest.write_changes(take self, edit writer: nodes.Writer) -> Written {
-  Forest { today, catalog, next_number, usage, on_checkpoint_damage: _ } = take self
+  Forest { today, catalog, next_number, usage, .. } = take self
   catalog_root = write_catalog(catalog, edit writer)
 
   start = writer.position()
@@ -268,7 +253,7 @@ pub fn Forest.write_changes(take self, edit writer: nodes.Writer) -> Written {
 // Writes every tree, with its changes, to another file.
 pub fn Forest.write_all(take self, edit writer: nodes.Writer) -> Written {
   kept = @checkpoints()
-  @catalog.switch_to(none)
+  @catalog = BTree(@file, none)
   start = writer.position()
   for checkpoint in kept {
     root =

@@ -27,17 +27,8 @@ claim never uses BTree.put except [commands.apply, Forest.save, records.retire_i
 claim never uses BTree.remove except [commands.apply, Forest.forget]
 claim never uses records.retire_ids except [Forest.restore]
 claim never uses tree.put_back except [Forest.undelete]
-
-claim never uses BTree.switch_to except [
-  Forest.restore,
-  Forest.write_all,
-  Forest.read_subtree,  // This and the next three only read.
-  open_tree,
-  print_differences,
-  check_store,
-]
-
 claim never uses Forest.save except [Forest.keep, Forest.write_all]
+claim never uses BTree.switch_to except [Forest.restore, check_store]
 
 claim never uses files except [
   files.read,
@@ -134,28 +125,23 @@ fn undelete(store_path: Path, name: Name, address: Address) {
 }
 
 fn list_checkpoints(store_path: Path) {
-  var trees = store.snapshot_forest(store_path)
+  snapshot = store.snapshot(store_path)
+  var trees = snapshot.trees()
   for checkpoint in trees.checkpoints() { Console.print(checkpoint.name) }
-}
-
-// Opens a checkpoint's tree to be read, or today's if there's no name.
-fn open_tree(store_path: Path, at: Name?) -> BTree {
-  name = at else return store.snapshot(store_path)
-  var trees = store.snapshot_forest(store_path)
-  trees.today.switch_to(trees.find(name).root)
-  trees.today
 }
 
 fn print_entry(id: Id, kind: Kind, path: Str) { Console.print("@{id}\t{kind.name}\t{path}") }
 
 fn find(store_path: Path, address: Address, at: Name?) {
-  var db = open_tree(store_path, at)
+  snapshot = store.snapshot(store_path)
+  var db = snapshot.tree(at)
   target = tree.resolve(edit db, address)
   print_entry(target.id, target.kind, tree.path_of(edit db, target.id))
 }
 
 fn list_children(store_path: Path, address: Address, at: Name?) {
-  var db = open_tree(store_path, at)
+  snapshot = store.snapshot(store_path)
+  var db = snapshot.tree(at)
   folder = tree.resolve_folder(edit db, address)
   prefix = tree.path_of(edit db, folder).trim_suffix("/")
   for entry in records.children(edit db, folder) {
@@ -164,7 +150,8 @@ fn list_children(store_path: Path, address: Address, at: Name?) {
 }
 
 fn list_subtree(store_path: Path, address: Address, only_name: Name?, at: Name?) {
-  var db = open_tree(store_path, at)
+  snapshot = store.snapshot(store_path)
+  var db = snapshot.tree(at)
   folder = tree.resolve_folder(edit db, address)
   prefix = tree.path_of(edit db, folder).trim_suffix("/")
   var walk = Walk(edit db, folder)
@@ -176,17 +163,16 @@ fn list_subtree(store_path: Path, address: Address, only_name: Name?, at: Name?)
 }
 
 fn print_differences(store_path: Path, name: Name, other: Name?) {
-  var trees = store.snapshot_forest(store_path)
-  from = trees.find(name).root
-  to = if other is some(given) { trees.find(given).root } else { trees.today.saved_root() }
-  var (before, after) = trees.into_pair()
-  before.switch_to(from)
-  after.switch_to(to)
+  snapshot = store.snapshot(store_path)
+  var before = snapshot.tree(name), after = snapshot.tree(other)
   diff.describe(edit before, edit after, line => Console.print(line))
 }
 
 fn check_store(store_path: Path) {
-  count = check.check_forest(store.snapshot_forest(store_path))
+  claim never uses files except [files.read]
+
+  snapshot = store.snapshot(store_path)
+  count = check.check_forest(snapshot.trees())
   Console.print("ok: {count.with_noun("entry", "entries")}")
 }
 

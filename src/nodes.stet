@@ -48,9 +48,13 @@ data SavedNode { cells: Cells, children: List<Extent> }
 SavedNode is Bytes { is_saved = true }
 
 // Reads nodes from a data file, and keeps some in memory.
-pub type Reader { file: io.File, cache: Map<Extent, Frozen<Node>> = Map(), cached_bytes: Int = 0 }
+pub type Reader {
+  file: read io.File,
+  cache: Map<Extent, Frozen<Node>> = Map(),
+  cached_bytes: Int = 0,
+}
 
-pub fn Reader.new(take file: io.File) -> Reader { Reader { file } }
+pub fn Reader.new(file: io.File) -> Reader { Reader { file } }
 
 fn Reader.read_saved(self, extent: Extent) -> SavedNode {
   encoded = @file.read_exact(extent.at, extent.size) else fail damaged(extent, "is cut short")

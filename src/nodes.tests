@@ -20,7 +20,8 @@ test "a branch and its child read back, even past the write buffer" {
   extent = save(node_with("", "", [:changed(leaf)]))
   expect extent.subtree_size == io.read("data").size
 
-  var reader = Reader(io.open("data"))
+  file = io.open("data")
+  var reader = Reader(file)
   [:saved(child)] = reader.read(extent).children else panic("the branch has one child")
   for _ in 0..2 { expect reader.read_cached(child).value == leaf }
 }
@@ -61,7 +62,8 @@ test "a cache that's full is emptied, and its nodes are read again" {
   later = writer.write_changes(:changed(second))
   _ = writer.finish()
 
-  var reader = Reader(io.open("data"))
+  file = io.open("data")
+  var reader = Reader(file)
   expect reader.read_cached(earlier).value == first
   reader.cached_bytes = max_cached_bytes + 1
   expect reader.read_cached(later).value == second

@@ -3,17 +3,17 @@ import system { FakeDisk }
 
 with Fs, Disk, FileInfo, FileControl = FakeDisk.new()
 
-fn empty_db() -> BTree { BTree(io.open_to_write("data"), none) }
-
 test "an entry is found by its id, and by its parent and name" (new: Entry) {
-  var db = empty_db()
+  file = io.open_to_write("data")
+  var db = BTree(file, none)
   expect entry(edit db, new.id) is none and child(edit db, new.parent, new.name) is none
   add(edit db, new)
   expect entry(edit db, new.id) == new and child(edit db, new.parent, new.name) == new
 }
 
 test "a folder's children come in order, without those of its neighbors" {
-  var db = empty_db()
+  file = io.open_to_write("data")
+  var db = BTree(file, none)
   places: List<(Id, Name)> = [(255, "c"), (256, "b"), (257, "a"), (256, "ab"), (256, "a")]
   for (parent, name) in places {
     add(edit db, Entry { id: allocate_id(edit db), kind: :file, parent, name })
@@ -23,7 +23,8 @@ test "a folder's children come in order, without those of its neighbors" {
 }
 
 test "a value that can't be decoded is reported, and isn't taken for one that's missing" {
-  var db = empty_db()
+  file = io.open_to_write("data")
+  var db = BTree(file, none)
   db.put(id_key('e', 1), [])
   db.put(child_key(root, "a"), [])
   db.put(next_id_key, [])
@@ -34,7 +35,8 @@ test "a value that can't be decoded is reported, and isn't taken for one that's 
 }
 
 test "a key in the index that doesn't end with a name is reported" {
-  var db = empty_db()
+  file = io.open_to_write("data")
+  var db = BTree(file, none)
   db.put(child_key(root, each("", "..", "a/b")), bytes.encode(SavedChild { id: 1, kind: :file }))
   expect children(edit db, root) fails Damaged { reason: "a name in @0 can't be decoded" }
 }
@@ -45,7 +47,8 @@ type Word = a | ab | long
 type Step = add(Folder, Word) | remove(u8)
 
 test "a listing has just the children that a lookup finds" (steps: List<Step>) {
-  var db = empty_db(), model = List<Entry>()
+  file = io.open_to_write("data")
+  var db = BTree(file, none), model = List<Entry>()
   for step in steps {
     match step {
       :add(parent, word) => {

@@ -19,6 +19,7 @@ import file_trees
 import io
 import system
 import ./btree { BTree }
+import ./entries { Name }
 import ./forest { Forest }
 import ./nodes { Damaged, Extent }
 
@@ -179,19 +180,22 @@ fn open_data(folder: io.Folder, head: Head) -> io.File {
   file
 }
 
-fn open_forest(folder: io.Folder, head: Head) -> Forest {
-  Forest(open_data(folder, head), open_data(folder, head), head.root, head.checkpoints)
+// The trees that this head points to, in its data file.
+fn Head.trees(self, file: io.File) -> Forest { Forest(file, @root, @checkpoints) }
+
+// A store as it was at one commit. Its data file is held open, so a compaction can't take it away.
+pub type Snapshot { head: Head, file: io.File }
+
+pub fn Snapshot.trees(self) -> Forest { @head.trees(@file) }
+
+// A checkpoint's tree, or today's if there's no name.
+pub fn Snapshot.tree(self, at: Name? = none) -> BTree {
+  var trees = @trees()
+  BTree(@file, if at is some(name) { trees.find(name).root } else { @head.root })
 }
 
-// Returns the tree as it was last committed. Later changes don't show in it, and don't wait for it.
-pub fn snapshot(path: Path) -> BTree {
-  claim io.Folder.open_to_read.calls.size <= 1
-
-  snapshot_forest(path).today
-}
-
-// The same, with the checkpoints that there were then.
-pub fn snapshot_forest(path: Path) -> Forest {
+// Returns the store as it was last committed. Later changes don't show in it, or wait for it.
+pub fn snapshot(path: Path) -> Snapshot {
   claim io.Folder.open_to_read.calls.size <= 1
 
   folder = io.Folder.open_to_read(path) catch io.Error { reason: :missing, .. } {
@@ -200,11 +204,13 @@ pub fn snapshot_forest(path: Path) -> Forest {
 
   loop {
     head = read_head(folder)
-    return open_forest(folder, head) catch Damaged(damage) {
+    file = open_data(folder, head) catch Damaged(damage) {
       // A compaction may have removed that file since the head was read.
       if read_head(folder).generation != head.generation { continue }
       fail damage
     }
+
+    return Snapshot { head, file }
   }
 }
 
@@ -236,7 +242,8 @@ pub fn change_opened<R: Owned, E>(folder: io.Folder, apply: fn(edit Forest) -> R
 
   _lock = lock(folder)
   head = read_head(folder)
-  var trees = open_forest(folder, head)
+  file = open_data(folder, head)
+  var trees = head.trees(file)
   outcome = apply(edit trees)
   committed = commit(folder, head, trees)
 
@@ -380,7 +387,7 @@ fn reclaim_space(folder: io.Folder, head: Head, should_compact: Bool) {
   remove_data(folder, head.generation - 1)
   if not should_compact { return }
 
-  _ = commit_next_generation(folder, head, open_forest(folder, head))
+  _ = commit_next_generation(folder, head, head.trees(open_data(folder, head)))
   remove_data(folder, head.generation)
 }
 

@@ -13,12 +13,15 @@ fn set_both(value: Str, store: Path = "store") {
   change(store, (edit tree) => for key in ["a", "z"] { tree.put(key, value) })
 }
 
-fn both(store: Path = "store") -> Text {
-  var tree = snapshot(store)
-  value = tree.get("a") else panic("the key is there")
+// The value that both keys have in a checkpoint, or today if there's no name.
+fn Snapshot.both(self, at: Name? = none) -> Text? {
+  var tree = @tree(at)
+  value = tree.get("a")
   expect tree.get("z") == value
-  value.utf8_lossy()
+  (try value).utf8_lossy()
 }
+
+fn both(store: Path = "store") -> Text { snapshot(store).both() else panic("the keys are there") }
 
 fn create_filled() {
   create("store")
@@ -28,9 +31,9 @@ fn create_filled() {
 
 test "a snapshot shows earlier changes, and no later ones" {
   create_filled()
-  var earlier = snapshot("store")
+  earlier = snapshot("store")
   set_both("new")
-  expect earlier.get("a") == copy "old".bytes and both() == "new"
+  expect earlier.both() == "old" and both() == "new"
 }
 
 test "a change that does nothing leaves the store readable" {
@@ -103,7 +106,7 @@ test "a data file that's cut short or missing is reported" {
 
 test "space is reclaimed as changes go on, and an open snapshot outlives its file" {
   create_filled()
-  var earlier = snapshot("store")
+  earlier = snapshot("store")
   for round in 0..100 {
     set_both("{round}")
     files = io.list("store")
@@ -111,7 +114,7 @@ test "space is reclaimed as changes go on, and an open snapshot outlives its fil
   }
 
   expect both() == "99" and not io.exists("store/data.1")
-  expect earlier.get("a") == copy "old".bytes
+  expect earlier.both() == "old"
 }
 
 test "a power cut during a compaction loses nothing, and the next change clears up" {
@@ -174,10 +177,9 @@ test "no file is touched while the one that the head names is missing or cut sho
 
 type Pairs = List<(List<u8>, List<u8>)>
 
-fn everything() -> Pairs { pairs_in(snapshot("store")) }
-
-fn pairs_in(take tree: BTree) -> Pairs {
-  var found = Pairs()
+fn everything(at: Name? = none) -> Pairs {
+  now = snapshot("store")
+  var tree = now.tree(at), found = Pairs()
   tree.scan("", (key, value) => {
     found.push((copy key, copy value))
     true
@@ -247,9 +249,7 @@ test "a change leaves alone a store that takes its store's name while it's under
     for key in ["a", "z"] { tree.put(key, "new") }
   })
 
-  expect both() == "confirmed"
-  var moved = snapshot("moved")
-  expect moved.get("a") == copy "new".bytes
+  expect both() == "confirmed" and both("moved") == "new"
 }
 
 test "a private data file is still private after a compaction" {
@@ -419,18 +419,15 @@ fn keep(name: Name, store: Path = "store") {
   change_forest(store, (edit trees) => trees.keep(name))
 }
 
-fn value_at(name: Name, store: Path = "store") -> Text? {
-  var trees = snapshot_forest(store)
-  trees.today.switch_to(trees.find(name).root)
-  value = trees.today.get("a")
-  expect trees.today.get("z") == value
-  (try value).utf8_lossy()
+fn value_at(name: Name, store: Path = "store") -> Text? { snapshot(store).both(name) }
+
+fn checkpoints(store: Path = "store") -> List<forest.Checkpoint> {
+  now = snapshot(store)
+  var trees = now.trees()
+  trees.checkpoints()
 }
 
-fn checkpoint_names(store: Path = "store") -> List<Name> {
-  var trees = snapshot_forest(store)
-  trees.checkpoints().map(checkpoint => checkpoint.name)
-}
+fn checkpoint_names(store: Path = "store") -> List<Name> { checkpoints(store).map(one => one.name) }
 
 test "a checkpoint keeps its tree through changes and compactions, even one that was never written" {
   create("store")
@@ -547,13 +544,13 @@ test "room is reclaimed once the last checkpoint that needs it is forgotten" {
   forget("large")
   expect current_head().generation == 1
 
-  var earlier = snapshot_forest("store")
+  earlier = snapshot("store")
   forget("twin")
   expect current_head().generation == 2 and current_head().end < 30_000
   expect value_at("small") == "old"
 
-  earlier.today.switch_to(earlier.find("twin").root)
-  expect earlier.today.get("m299") is not none
+  var twin = earlier.tree("twin")
+  expect twin.get("m299") is not none
 }
 
 test "room that today's tree shared with a forgotten checkpoint is reclaimed when it's freed" {
@@ -572,8 +569,7 @@ type Use = fill(u8) | clear(u8) | keep(Label) | restore(Label) | forget(Label) |
 // Reads every node that the head or a checkpoint leads to, and counts each once.
 fn room_needed() -> Int {
   head = current_head()
-  var trees = snapshot_forest("store")
-  roots = [head.root, head.checkpoints?.catalog] + trees.checkpoints().map(one => one.root)
+  roots = [head.root, head.checkpoints?.catalog] + checkpoints().map(one => one.root)
   nodes_beneath(roots).keys().sum(extent => extent.size)
 }
 
@@ -581,7 +577,8 @@ fn data_path() -> Path { "store/{data_name(current_head().generation)}" }
 
 fn nodes_beneath(roots: [Extent?]) -> Set<Extent> {
   var pending = roots.filter_map(root => root), found = Set<Extent>()
-  reader = nodes.Reader(io.open(data_path()))
+  file = io.open(data_path())
+  reader = nodes.Reader(file)
   while pending.pop() is some(extent) {
     found.add(extent)
     for child in reader.read(extent).children {
@@ -614,13 +611,6 @@ test "the room in use is never overstated, and is exact after a forget" (steps: 
   }
 }
 
-// What a checkpoint holds, or none if it's damaged.
-fn everything_at(name: Name) -> Pairs? {
-  var trees = snapshot_forest("store")
-  trees.today.switch_to(trees.find(name).root)
-  pairs_in(trees.today) catch Damaged(_) { return none }
-}
-
 // Makes five checkpoints of a tree of many levels, which share some or all of their nodes.
 fn create_with_history(edit rng: random.Rng) -> List<forest.Checkpoint> {
   create("store")
@@ -634,8 +624,7 @@ fn create_with_history(edit rng: random.Rng) -> List<forest.Checkpoint> {
   }
 
   if rng.below(2) == 0 { compact("store") }
-  var trees = snapshot_forest("store")
-  trees.checkpoints()
+  checkpoints()
 }
 
 // Flips a bit in each of a few nodes that today's tree doesn't have, and returns the names of the
@@ -657,7 +646,7 @@ test "whatever damage only checkpoints have, they can be forgotten in any order"
   var rng = random.new(seed)
   kept = create_with_history(edit rng)
   today = everything()
-  var left = kept.map(one => (one.name, everything_at(one.name)))
+  var left = kept.map(one => (one.name, everything(one.name)))
   damaged = damage_checkpoints(kept, edit rng)
   rng.shuffle(edit left)
   while left.pop() is some((forgotten, _)) {
@@ -666,10 +655,10 @@ test "whatever damage only checkpoints have, they can be forgotten in any order"
 
     expect everything() == today and checkpoint_names().size == left.size
     for (name, pairs) in left {
-      expect if damaged.has(name) {
-        everything_at(name) is none
+      if damaged.has(name) {
+        expect everything(name) fails Damaged { .. }
       } else {
-        everything_at(name) == pairs
+        expect everything(name) == pairs
       }
     }
 

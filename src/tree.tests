@@ -92,7 +92,8 @@ fn take_step(edit model: Model, step: Step) {
 }
 
 fn expect_agreement(model: Model) {
-  var db = store.snapshot("store")
+  snapshot = store.snapshot("store")
+  var db = snapshot.tree()
   expect check.check(edit db) == model.entries.size - 1
   for path, target in model.entries {
     expect resolve(edit db, Address { names: path }) == target
@@ -137,7 +138,7 @@ test "a tree that grows large agrees with the model" {
 }
 
 // A store with these entries, written as they are. Its checksums are right even if they're no tree.
-fn store_with(written: [Entry]) -> BTree {
+fn store_with(written: [Entry]) -> store.Snapshot {
   store.create("store")
   store.change(
     "store",
@@ -155,24 +156,28 @@ fn folder_in(parent: Id, id: Id) -> Entry { Entry { id, kind: :folder, parent, n
 test "records that form a loop are reported, and nothing is moved into them" {
   size = each(1, 2, 5)
   in_loop = List.filled_by(size, index => folder_in((index + 1) % size + 1, index + 1))
-  var db = store_with(in_loop + [folder_in(root, size + 1)])
+  snapshot = store_with(in_loop + [folder_in(root, size + 1)])
+  var db = snapshot.tree()
 
   expect path_of(edit db, 1) fails Damaged(damage) and damage.reason.ends_with("is inside itself")
   expect move(edit db, Address { start: size + 1 }, Address { start: 1 }, none) fails Damaged { .. }
 }
 
 test "a chain that has every id given so far isn't taken for a loop" {
-  var db = store_with([folder_in(root, 1), folder_in(1, 2), folder_in(2, 3)])
+  snapshot = store_with([folder_in(root, 1), folder_in(1, 2), folder_in(2, 3)])
+  var db = snapshot.tree()
   expect path_of(edit db, 3) == "/d1/d2/d3"
 }
 
 test "a parent that has no record is reported" {
-  var db = store_with([folder_in(7, 1)])
+  snapshot = store_with([folder_in(7, 1)])
+  var db = snapshot.tree()
   expect path_of(edit db, 1) fails Damaged { reason: "@7 has no record" }
 }
 
 test "a walk reports an index that leads back to a folder that it's in" {
-  var db = store_with([folder_in(root, 1), folder_in(1, 2), folder_in(2, 1)])
+  snapshot = store_with([folder_in(root, 1), folder_in(1, 2), folder_in(2, 1)])
+  var db = snapshot.tree()
   var walk = Walk(edit db, root)
   for id in [1, 2] { expect walk.next(edit db)?.id == id }
   expect walk.next(edit db) fails Damaged { reason: "the index leads to @1 more than once" }
