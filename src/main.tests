@@ -825,6 +825,17 @@ test "two checkpoints that share damage can be forgotten" with scenarios {
   })
 }
 
+test "a damaged checkpoint stops a shared store's other changes, but no other store's"
+    with scenarios {
+  command = each("mkdir /x", "batch", "checkpoint x", "undelete sound /gone")
+  is_linked = each(false, true)
+  with_shared_damage(100, () => {
+    _ = output_of("mkdir /gone") + output_of("checkpoint sound") + output_of("delete /gone")
+    if is_linked { link_copy() }
+    expect run_command("s {command}").exit_code == if is_linked { 3 } else { 0 }
+  })
+}
+
 test "whatever fails, a shared store forgets a damaged checkpoint whole or not at all"
     with scenarios {
   with_shared_damage(100, () => {
