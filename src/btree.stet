@@ -1,7 +1,7 @@
 // An ordered map from bytes to bytes, as a copy-on-write B+ tree. Nodes are read when they're
 // needed, and changes stay in memory until they're written.
 import io
-import ./nodes { Extent, Link, Node, OnDamage }
+import ./nodes { Extent, Link, Node }
 
 // Nodes have no fixed size on the disk, so keys and values can be of any length.
 const split_weight = 4096
@@ -73,21 +73,6 @@ pub fn BTree.write_changes(take self, edit writer: nodes.Writer) -> Extent {
 // Writes the whole tree, with its changes, to another file, and returns its root there.
 pub fn BTree.write_all(take self, edit writer: nodes.Writer) -> Extent {
   writer.write_all(@reader, take @root)
-}
-
-// Copies another tree in this one's file to the writer's, and returns its root there.
-pub fn BTree.copy_other(
-  self,
-  root: Extent,
-  edit writer: nodes.Writer,
-  on_damage: OnDamage,
-) -> Extent {
-  writer.copy_subtree(@reader, root, on_damage)
-}
-
-// Adds the nodes of a tree in this one's file to `seen`.
-pub fn BTree.collect_nodes(self, root: Extent?, edit seen: Set<Extent>, on_damage: OnDamage) {
-  if root is some(extent) { @reader.collect_nodes(extent, edit seen, on_damage) }
 }
 
 // The child of a branch whose range has `key`. The first child of all has the empty key as its

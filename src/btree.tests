@@ -150,7 +150,7 @@ test "trees that share nodes still share them when they're copied to another fil
   tree.remove(key_for(7))
 
   var writer = nodes.Writer(io.open_to_write("copy"), 0)
-  older = tree.copy_other(original, edit writer, :stop)
+  older = writer.copy_subtree(tree.reader, original, :stop)
   newer = tree.write_all(edit writer)
   expect writer.finish() < older.subtree_size * 5 / 4
 

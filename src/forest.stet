@@ -39,7 +39,6 @@ pub type Forest {
   file: read io.File,
   next_number: Size,
   usage: Usage,
-  on_checkpoint_damage: OnDamage = :stop,  // What `write_all` does about it.
 }
 
 pub fn Forest.new(file: io.File, root: Extent?, summary: Summary?) -> Forest {
@@ -168,7 +167,6 @@ pub fn Forest.restore(edit self, name: Name) {
   @today.switch_to(root)
   records.retire_ids(edit @today, first_free)
   @usage = @usage.after_restore(size_of(root))
-  @on_checkpoint_damage = :go_on  // This may be the way back from restoring a damaged one.
 }
 
 // Puts an entry that a checkpoint has back in today's tree, with what was beneath it, and returns
@@ -207,7 +205,6 @@ fn Forest.read_subtree(edit self, name: Name, address: Address) -> tree.Subtree 
 }
 
 // Removes a checkpoint. Only a walk over the other trees can tell how much room that frees.
-// It's the way to be rid of a damaged checkpoint, so damage in the others doesn't stop it.
 pub fn Forest.forget(edit self, name: Name) {
   claim identical(@today, old @today)
   claim every saved: Contents {
@@ -224,11 +221,11 @@ pub fn Forest.forget(edit self, name: Name) {
 
   _ = @find(name)
   @catalog.remove(name)
-  @on_checkpoint_damage = :go_on
 
-  var held = Set<Extent>(), todays = Set<Extent>()
-  for checkpoint in @checkpoints() { @today.collect_nodes(checkpoint.root, edit held, :go_on) }
-  @today.collect_nodes(@today.saved_root(), edit todays, :stop)
+  roots = @checkpoints().map(checkpoint => checkpoint.root)
+  reader = nodes.Reader(@file)
+  held = reader.nodes_of(roots, :go_on)  // The others may be damaged too.
+  todays = reader.nodes_of([@today.saved_root()], :stop)
   @usage = Usage.exact(total_size(held), total_size(todays), total_size(todays.difference(held)))
 }
 
@@ -250,19 +247,21 @@ pub fn Forest.write_changes(take self, edit writer: nodes.Writer) -> Written {
   Written { root, checkpoints: summarize(catalog_root, next_number, updated) }
 }
 
-// Writes every tree, with its changes, to another file.
-pub fn Forest.write_all(take self, edit writer: nodes.Writer) -> Written {
+// Writes every tree, with its changes, to another file. Damage to today's tree or to the catalog
+// always stops it, even in a node that a checkpoint has too.
+pub fn Forest.write_all(
+  take self,
+  edit writer: nodes.Writer,
+  on_checkpoint_damage: OnDamage,
+) -> Written {
   kept = @checkpoints()
   @catalog = BTree(@file, none)
+  source = nodes.Reader(@file)
   start = writer.position()
   for checkpoint in kept {
-    root =
-      checkpoint.root.map(extent => @today.copy_other(extent, edit writer, @on_checkpoint_damage))
+    root = checkpoint.root.map(extent => writer.copy_subtree(source, extent, on_checkpoint_damage))
     @save(Checkpoint { ..checkpoint, root })
   }
-
-  // Today's tree has to be sound, and copying it won't read the nodes that a checkpoint has too.
-  if writer.has_met_damage { @today.scan("", (_, _) => true) }
 
   held = writer.position() - start
   Forest { today, catalog, next_number, .. } = take self

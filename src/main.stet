@@ -86,7 +86,7 @@ const exit_failed: u8 = 3
 
 // Ids are only printed once their entries have been committed.
 fn make_change(store_path: Path, command: Command) {
-  claim before store.commit(_, _, _) { commands.apply returned _ }
+  claim before store.commit(_, _, _, _) { commands.apply returned _ }
   claim before Console.print(_) { store.change returned _ }
   claim if succeeds { store.change returned _ }
 
@@ -95,7 +95,7 @@ fn make_change(store_path: Path, command: Command) {
 }
 
 fn run_batch(store_path: Path, require_end: Bool) {
-  claim before store.commit(_, _, _) { batch.apply returned _ }
+  claim before store.commit(_, _, _, _) { batch.apply returned _ }
   claim before Console.print(_) { store.change_opened returned _ }
   claim if succeeds { store.change_opened returned _ }
   claim store.change_opened.calls.size <= 1
@@ -112,7 +112,7 @@ fn run_batch(store_path: Path, require_end: Bool) {
 
 // The path is looked up under the lock, since the next change may move the entry.
 fn undelete(store_path: Path, name: Name, address: Address) {
-  claim before store.commit(_, _, _) { Forest.undelete returned _ }
+  claim before store.commit(_, _, _, _) { Forest.undelete returned _ }
   claim before Console.print(_) { store.change_forest returned _ }
   claim if succeeds { store.change_forest returned _ }
 
@@ -122,6 +122,13 @@ fn undelete(store_path: Path, name: Name, address: Address) {
   })
 
   print_entry(entry.id, entry.kind, path)
+}
+
+// A command stops at any damaged node that it reads, and `check`, `compact` and a change to a
+// shared store read them all. But `restore` and `forget` are the ways out of a damaged checkpoint,
+// so they go on past damage that only other checkpoints have. Those stay damaged.
+fn change_past_damage<E>(store_path: Path, apply: fn(edit Forest) fails E) {
+  store.change_forest(store_path, apply, on_checkpoint_damage: :go_on)
 }
 
 fn list_checkpoints(store_path: Path) {
@@ -208,9 +215,9 @@ fn run(store_path: Path, command: Command) {
     :checkpoint(name) => store.change_forest(store_path, (edit trees) => trees.keep(name))
     :checkpoints => list_checkpoints(store_path)
     :diff(name, other) => print_differences(store_path, name, other)
-    :restore(name) => store.change_forest(store_path, (edit trees) => trees.restore(name))
+    :restore(name) => change_past_damage(store_path, (edit trees) => trees.restore(name))
     :undelete(name, entry) => undelete(store_path, name, entry)
-    :forget(name) => store.change_forest(store_path, (edit trees) => trees.forget(name))
+    :forget(name) => change_past_damage(store_path, (edit trees) => trees.forget(name))
     :check => check_store(store_path)
     :compact => store.compact(store_path)
   }

@@ -94,8 +94,14 @@ pub fn Reader.read_cached(edit self, extent: Extent) -> Frozen<Node> {
   node
 }
 
-// Adds the nodes at or beneath `extent` to `seen`. No leaf is read.
-pub fn Reader.collect_nodes(self, extent: Extent, edit seen: Set<Extent>, on_damage: OnDamage) {
+// Returns the nodes that any of these trees has. No leaf is read.
+pub fn Reader.nodes_of(self, roots: [Extent?], on_damage: OnDamage) -> Set<Extent> {
+  var seen = Set<Extent>()
+  for root in roots.filter_map(root => root) { @collect_nodes(root, edit seen, on_damage) }
+  seen
+}
+
+fn Reader.collect_nodes(self, extent: Extent, edit seen: Set<Extent>, on_damage: OnDamage) {
   if not seen.add(extent) or extent.is_leaf() { return }
 
   branch = @try_read(extent, on_damage) else return
@@ -138,7 +144,7 @@ pub type Writer {
   buffer_at: Size,
   buffer: List<u8> = [],
   copies: Map<Extent, Extent> = Map(),  // Where it put each node that it copied from another file.
-  pub readonly has_met_damage: Bool = false,
+  damaged_copies: Set<Extent> = Set(),  // The copies that have damage at or beneath them.
 }
   // It keeps to its file, and never goes back to before where it started.
   claim every method {
@@ -165,8 +171,9 @@ pub fn Writer.write_changes(edit self, take link: Link) -> Extent {
   }
 }
 
-// Writes every node at or beneath `link`. Those that haven't changed are copied from another file,
-// which has to be the same one each time. Trees that share a node there share its copy too.
+// Writes every node at or beneath `link`, and stops at any damage. Those that haven't changed are
+// copied from another file, which has to be the same one each time. Trees that share a node there
+// share its copy too.
 pub fn Writer.write_all(edit self, source: Reader, take link: Link) -> Extent {
   match take link {
     :saved(extent) => @copy_subtree(source, extent, :stop)
@@ -178,7 +185,7 @@ pub fn Writer.write_all(edit self, source: Reader, take link: Link) -> Extent {
   }
 }
 
-// The same, for a tree that has no changes. If it goes on past damage, the copy is damaged there
+// Copies a saved tree from that other file. If it goes on past damage, the copy is damaged there
 // too.
 pub fn Writer.copy_subtree(
   edit self,
@@ -186,7 +193,11 @@ pub fn Writer.copy_subtree(
   extent: Extent,
   on_damage: OnDamage,
 ) -> Extent {
-  if @copies.get(extent) is some(earlier) { return earlier }
+  // A damaged copy is only reused by a tree that may have damage. Any other finds it again below.
+  if @copies.get(extent) is some(earlier)
+      and (on_damage is :go_on or not @damaged_copies.has(earlier)) {
+    return earlier
+  }
 
   var found = source.try_read(extent, on_damage)
   copied = if edit found is some(node) {
@@ -196,13 +207,14 @@ pub fn Writer.copy_subtree(
     @write_damaged()
   }
 
+  is_sound = found is some(written) and not written.children.any(one => @damaged_copies.has(one))
+  if not is_sound { @damaged_copies.add(copied) }
   @copies[extent] = copied
   copied
 }
 
 // Stands in for a damaged node. Its checksum is wrong, so it's never taken for part of a tree.
 fn Writer.write_damaged(edit self) -> Extent {
-  @has_met_damage = true
   empty = @write(SavedNode { cells: Cells {}, children: [] })
   Extent { ..empty, checksum: ~empty.checksum }
 }

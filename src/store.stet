@@ -21,7 +21,7 @@ import system
 import ./btree { BTree }
 import ./entries { Name }
 import ./forest { Forest }
-import ./nodes { Damaged, Extent }
+import ./nodes { Damaged, Extent, OnDamage }
 
 // Each change starts on a new block, so a write that's torn can't harm an earlier change's bytes.
 const block_size = 4096
@@ -224,16 +224,24 @@ pub fn change<R: Owned, E>(path: Path, apply: fn(edit BTree) -> R fails E) -> R 
 }
 
 // The same, for a change that needs the checkpoints.
-pub fn change_forest<R: Owned, E>(path: Path, apply: fn(edit Forest) -> R fails E) -> R {
+pub fn change_forest<R: Owned, E>(
+  path: Path,
+  apply: fn(edit Forest) -> R fails E,
+  on_checkpoint_damage: OnDamage = :stop,
+) -> R {
   claim if succeeds { commit returned _ } except [apply]
   claim io.Folder.open_to_edit.calls.size <= 1 except [apply]
   claim never uses files except [files.read, open_to_edit, change_opened]
 
-  change_opened(open_to_edit(path), apply)
+  change_opened(open_to_edit(path), apply, on_checkpoint_damage)
 }
 
 // The same, in a folder that may have been open for a while. It starts from what's there now.
-pub fn change_opened<R: Owned, E>(folder: io.Folder, apply: fn(edit Forest) -> R fails E) -> R {
+pub fn change_opened<R: Owned, E>(
+  folder: io.Folder,
+  apply: fn(edit Forest) -> R fails E,
+  on_checkpoint_damage: OnDamage = :stop,
+) -> R {
   claim before read_head(_) { lock returned _ } except [apply]
   claim before recover(_, head) { is_current(head) } except [apply]
   claim before remove_data(_, generation) { may_remove(generation) } except [apply]
@@ -245,7 +253,7 @@ pub fn change_opened<R: Owned, E>(folder: io.Folder, apply: fn(edit Forest) -> R
   file = open_data(folder, head)
   var trees = head.trees(file)
   outcome = apply(edit trees)
-  committed = commit(folder, head, trees)
+  committed = commit(folder, head, trees, on_checkpoint_damage)
 
   // The change has been made by now, so it mustn't be reported as a failure.
   reclaim_space(folder, committed, committed.is_mostly_garbage()) catch e {
@@ -309,18 +317,23 @@ fn recover(folder: io.Folder, head: Head) -> io.File? {
   file
 }
 
-fn commit(folder: io.Folder, head: Head, take trees: Forest) -> Head {
+fn commit(
+  folder: io.Folder,
+  head: Head,
+  take trees: Forest,
+  on_checkpoint_damage: OnDamage,
+) -> Head {
   claim never uses io.File.write_at except [commit_in_place, commit_next_generation]
   claim before commit_in_place(_, given, file, _) {
     given == head and is_data_file(file, folder, head.generation)
   }
 
-  claim before commit_next_generation(_, given, _) { given == head }
+  claim before commit_next_generation(_, given, _, _) { given == head }
   claim before save_head(_, saved) { saved == head or nodes.Writer.finish returned _ }
   claim if succeeds { last save_head(_, saved) returned _ and saved == result }
   claim if succeeds {
     (last commit_in_place(_, _, _, _) returned added and result == added)
-      or (last commit_next_generation(_, _, _) returned copied and result == copied)
+      or (last commit_next_generation(_, _, _, _) returned copied and result == copied)
   }
 
   if recover(folder, head) is some(file) { return commit_in_place(folder, head, file, trees) }
@@ -328,7 +341,7 @@ fn commit(folder: io.Folder, head: Head, take trees: Forest) -> Head {
   // The data file is shared. One that's older still has to go first, or nothing would remove it.
   save_head(folder, head)  // The run that wrote it may not have synced it.
   remove_data(folder, head.generation - 1)
-  commit_next_generation(folder, head, trees)
+  commit_next_generation(folder, head, trees, on_checkpoint_damage)
 }
 
 fn commit_in_place(folder: io.Folder, head: Head, take file: io.File, take trees: Forest) -> Head {
@@ -381,17 +394,22 @@ fn Head.is_mostly_garbage(self) -> Bool { @end - @live_size() > max(@live_size()
 // The head has to be durable, or a power cut could bring back one that names a removed file.
 fn reclaim_space(folder: io.Folder, head: Head, should_compact: Bool) {
   claim never uses files except [files.read, remove_data, commit_next_generation]
-  claim before commit_next_generation(_, given, _) { given == head }
+  claim before commit_next_generation(_, given, _, _) { given == head }
 
   // A run that was interrupted after it committed a new data file leaves the old one behind.
   remove_data(folder, head.generation - 1)
   if not should_compact { return }
 
-  _ = commit_next_generation(folder, head, head.trees(open_data(folder, head)))
+  _ = commit_next_generation(folder, head, head.trees(open_data(folder, head)), :stop)
   remove_data(folder, head.generation)
 }
 
-fn commit_next_generation(folder: io.Folder, head: Head, take trees: Forest) -> Head {
+fn commit_next_generation(
+  folder: io.Folder,
+  head: Head,
+  take trees: Forest,
+  on_checkpoint_damage: OnDamage,
+) -> Head {
   claim before io.Folder.save(_, _, _, _, _) { nodes.Writer.finish returned _ }
   claim before save_head(_, saved) {
     last write_next_generation returned copied and saved == copied
@@ -410,7 +428,7 @@ fn commit_next_generation(folder: io.Folder, head: Head, take trees: Forest) -> 
     last Forest.write_all returned written and result.checkpoints == written.checkpoints
   }
 
-  committed = write_next_generation(folder, head, trees) catch e {
+  committed = write_next_generation(folder, head, trees, on_checkpoint_damage) catch e {
     remove_data(folder, head.generation + 1)  // The disk may be full.
     fail e
   }
@@ -419,7 +437,12 @@ fn commit_next_generation(folder: io.Folder, head: Head, take trees: Forest) -> 
   committed
 }
 
-fn write_next_generation(folder: io.Folder, head: Head, take trees: Forest) -> Head {
+fn write_next_generation(
+  folder: io.Folder,
+  head: Head,
+  take trees: Forest,
+  on_checkpoint_damage: OnDamage,
+) -> Head {
   claim if succeeds {
     result.generation == head.generation + 1
       and last nodes.Writer.finish returned end
@@ -437,6 +460,6 @@ fn write_next_generation(folder: io.Folder, head: Head, take trees: Forest) -> H
   folder.sync()
 
   var writer = nodes.Writer(file, 0)
-  forest.Written { root, checkpoints } = trees.write_all(edit writer)
+  forest.Written { root, checkpoints } = trees.write_all(edit writer, on_checkpoint_damage)
   Head { generation, root, end: writer.finish(), checkpoints }
 }

@@ -511,7 +511,7 @@ test "room that a checkpoint holds isn't taken for garbage, and the rest is stil
 }
 
 fn restore(name: Name, store: Path = "store") {
-  change_forest(store, (edit trees) => trees.restore(name))
+  change_forest(store, (edit trees) => trees.restore(name), on_checkpoint_damage: :go_on)
 }
 
 test "going back and forth between checkpoints makes no garbage, but what's lost is reclaimed" {
@@ -532,7 +532,7 @@ test "going back and forth between checkpoints makes no garbage, but what's lost
 }
 
 fn forget(name: Name, store: Path = "store") {
-  change_forest(store, (edit trees) => trees.forget(name))
+  change_forest(store, (edit trees) => trees.forget(name), on_checkpoint_damage: :go_on)
 }
 
 test "room is reclaimed once the last checkpoint that needs it is forgotten" {
