@@ -44,10 +44,6 @@ fn check_store() -> Int {
   check_forest(snapshot.trees())
 }
 
-fn keep(name: Name) {
-  store.change_forest("store", (edit trees) => trees.keep(name))
-}
-
 // Long names put each record and each key of the index in a leaf with few others.
 fn long_name(number: Int) -> Name { "{number}{"-".repeat(1100)}" }
 
@@ -55,7 +51,7 @@ fn long_name(number: Int) -> Name { "{number}{"-".repeat(1100)}" }
 fn create_sound(edit rng: random.Rng, has_bulk: Bool) -> List<Entry> {
   var written = List<Entry>(), folders: List<Id> = [root]
   store.create("store")
-  store.change(
+  store.change_today(
     "store",
     (edit db) => for _ in 0..30 {
       id = records.allocate_id(edit db)
@@ -68,13 +64,13 @@ fn create_sound(edit rng: random.Rng, has_bulk: Bool) -> List<Entry> {
   )
 
   if has_bulk { add_bulk() }
-  keep("sound")
+  store.keep("sound")
   written
 }
 
 // Adds so many files that a few changes leave nearly all of the tree's leaves as they were.
 fn add_bulk() {
-  store.change(
+  store.change_today(
     "store",
     (edit db) => for _ in 0..200 {
       id = records.allocate_id(edit db)
@@ -110,7 +106,7 @@ test "a checkpoint passes just if its tree would pass as today's" (seed: u32, ha
   var rng = random.new(seed)
   written = create_sound(edit rng, has_bulk)
   for _ in 0..10 {
-    store.change(
+    store.change_today(
       "store",
       (edit db) => for _ in 0..=rng.below(2) {
         meddle(edit db, written[rng.below(written.size)], edit rng)
@@ -120,18 +116,18 @@ test "a checkpoint passes just if its tree would pass as today's" (seed: u32, ha
     snapshot = store.snapshot("store")
     var db = snapshot.tree()
     is_sound = passes(() => check(edit db))
-    keep("meddled")
-    store.change_forest("store", (edit trees) => trees.restore("sound"))
+    store.keep("meddled")
+    store.restore("sound")
     expect passes(check_store) == is_sound
-    store.change_forest("store", (edit trees) => trees.forget("meddled"))
+    store.forget("meddled")
   }
 }
 
 test "a checkpoint that has given out an id which today's tree could give again is found" {
   store.create("store")
-  store.change("store", (edit db) => _ = records.allocate_id(edit db))
-  keep("ahead")
-  store.change("store", (edit db) => db.switch_to(none))
+  store.change_today("store", (edit db) => _ = records.allocate_id(edit db))
+  store.keep("ahead")
+  store.change_today("store", (edit db) => db.switch_to(none))
   expect check_store() fails Damaged { reason: "in checkpoint ahead, the next id is out of order" }
 }
 
@@ -139,8 +135,8 @@ test "damage to any node of the catalog, a checkpoint or today's tree is found" 
   var rng = random.new(1)
   written = create_sound(edit rng, false)
   for entry in written.reversed().first_items(3) {
-    store.change("store", (edit db) => records.remove(edit db, entry))
-    keep(entry.name)
+    store.change_today("store", (edit db) => records.remove(edit db, entry))
+    store.keep(entry.name)
   }
 
   store.compact("store")  // Every byte of the file is now in use.
@@ -157,7 +153,7 @@ test "damage to any node of the catalog, a checkpoint or today's tree is found" 
 
 test "a cycle that only a checkpoint has is found" {
   store.create("store")
-  store.change(
+  store.change_today(
     "store",
     (edit db) => for entry in [outer, inner] {
       _ = records.allocate_id(edit db)
@@ -166,14 +162,14 @@ test "a cycle that only a checkpoint has is found" {
   )
 
   if each(false, true) { add_bulk() }
-  keep("sound")
-  store.change("store", (edit db) => {
+  store.keep("sound")
+  store.change_today("store", (edit db) => {
     records.remove(edit db, outer)
     records.add(edit db, Entry { ..outer, parent: each(1, 2) })
   })
 
-  keep("looped")
-  store.change_forest("store", (edit trees) => trees.restore("sound"))
+  store.keep("looped")
+  store.restore("sound")
   expect check_store() fails Damaged {
     reason: "in checkpoint looped, some entries can't be reached from the root",
   }
@@ -182,9 +178,9 @@ test "a cycle that only a checkpoint has is found" {
 test "a key that's no record and no part of the index is found in a checkpoint" {
   var rng = random.new(1)
   _ = create_sound(edit rng, each(false, true))
-  store.change("store", (edit db) => db.put(each("", "d", "next", "x12345678name"), "?"))
-  keep("stray")
-  store.change_forest("store", (edit trees) => trees.restore("sound"))
+  store.change_today("store", (edit db) => db.put(each("", "d", "next", "x12345678name"), "?"))
+  store.keep("stray")
+  store.restore("sound")
   expect check_store() fails Damaged { .. }
 }
 
@@ -192,10 +188,10 @@ test "damage is found in each node that a checkpoint doesn't share with the one 
   var rng = random.new(1)
   written = create_sound(edit rng, true)
   start = io.read("store/data.1").size.round_up(4096)  // Each change starts on a new block.
-  store.change("store", (edit db) => records.remove(edit db, written[29]))
+  store.change_today("store", (edit db) => records.remove(edit db, written[29]))
   end = io.read("store/data.1").size
-  keep("alike")
-  store.change_forest("store", (edit trees) => trees.restore("sound"))
+  store.keep("alike")
+  store.restore("sound")
   expect check_store() == 230 and start < end
 
   intact = io.read("store/data.1")

@@ -34,7 +34,7 @@ claim never uses files except [
   files.read,
   store.create,
   store.open_to_edit,
-  store.change_opened,
+  store.change,
   store.compact,
 ]
 
@@ -90,33 +90,33 @@ fn make_change(store_path: Path, command: Command) {
   claim before Console.print(_) { store.change returned _ }
   claim if succeeds { store.change returned _ }
 
-  created = store.change(store_path, (edit db) => commands.apply(edit db, command))
+  folder = store.open_to_edit(store_path)
+  created = store.change(folder, (edit trees) => commands.apply(edit trees.today, command))
   if created is some(id) { Console.print("@{id}") }
 }
 
 fn run_batch(store_path: Path, require_end: Bool) {
   claim before store.commit(_, _, _, _) { batch.apply returned _ }
-  claim before Console.print(_) { store.change_opened returned _ }
-  claim if succeeds { store.change_opened returned _ }
-  claim store.change_opened.calls.size <= 1
+  claim before Console.print(_) { store.change returned _ }
+  claim if succeeds { store.change returned _ }
+  claim store.change.calls.size <= 1
   claim before batch.apply(_, given, is_end_required) {
     last io.read_stdin returned input and given == input and is_end_required == require_end
   }
 
   folder = store.open_to_edit(store_path)
   script = io.read_stdin()
-  created =
-    store.change_opened(folder, (edit trees) => batch.apply(edit trees.today, script, require_end))
+  created = store.change(folder, (edit trees) => batch.apply(edit trees.today, script, require_end))
   for id in created { Console.print("@{id}") }
 }
 
 // The path is looked up under the lock, since the next change may move the entry.
 fn undelete(store_path: Path, name: Name, address: Address) {
   claim before store.commit(_, _, _, _) { Forest.undelete returned _ }
-  claim before Console.print(_) { store.change_forest returned _ }
-  claim if succeeds { store.change_forest returned _ }
+  claim before Console.print(_) { store.change returned _ }
+  claim if succeeds { store.change returned _ }
 
-  (entry, path) = store.change_forest(store_path, (edit trees) => {
+  (entry, path) = store.change(store.open_to_edit(store_path), (edit trees) => {
     top = trees.undelete(name, address)
     (top, tree.path_of(edit trees.today, top.id))
   })
@@ -124,11 +124,15 @@ fn undelete(store_path: Path, name: Name, address: Address) {
   print_entry(entry.id, entry.kind, path)
 }
 
+fn make_checkpoint(store_path: Path, name: Name) {
+  store.change(store.open_to_edit(store_path), (edit trees) => trees.keep(name))
+}
+
 // A command stops at any damaged node that it reads, and `check`, `compact` and a change to a
 // shared store read them all. But `restore` and `forget` are the ways out of a damaged checkpoint,
 // so they go on past damage that only other checkpoints have. Those stay damaged.
 fn change_past_damage<E>(store_path: Path, apply: fn(edit Forest) fails E) {
-  store.change_forest(store_path, apply, on_checkpoint_damage: :go_on)
+  store.change(store.open_to_edit(store_path), apply, on_checkpoint_damage: :go_on)
 }
 
 fn list_checkpoints(store_path: Path) {
@@ -212,7 +216,7 @@ fn run(store_path: Path, command: Command) {
       make_change(store_path, command)
     }
     :batch(batching) => run_batch(store_path, batching.require_end)
-    :checkpoint(name) => store.change_forest(store_path, (edit trees) => trees.keep(name))
+    :checkpoint(name) => make_checkpoint(store_path, name)
     :checkpoints => list_checkpoints(store_path)
     :diff(name, other) => print_differences(store_path, name, other)
     :restore(name) => change_past_damage(store_path, (edit trees) => trees.restore(name))

@@ -214,30 +214,10 @@ pub fn snapshot(path: Path) -> Snapshot {
   }
 }
 
-// Commits all that `apply` does to the tree, or nothing if `apply` fails.
-pub fn change<R: Owned, E>(path: Path, apply: fn(edit BTree) -> R fails E) -> R {
-  claim if succeeds { commit returned _ } except [apply]
-  claim io.Folder.open_to_edit.calls.size <= 1 except [apply]
-  claim never uses files except [files.read, change_forest]
-
-  change_forest(path, (edit trees) => apply(edit trees.today))
-}
-
-// The same, for a change that needs the checkpoints.
-pub fn change_forest<R: Owned, E>(
-  path: Path,
-  apply: fn(edit Forest) -> R fails E,
-  on_checkpoint_damage: OnDamage = :stop,
-) -> R {
-  claim if succeeds { commit returned _ } except [apply]
-  claim io.Folder.open_to_edit.calls.size <= 1 except [apply]
-  claim never uses files except [files.read, open_to_edit, change_opened]
-
-  change_opened(open_to_edit(path), apply, on_checkpoint_damage)
-}
-
-// The same, in a folder that may have been open for a while. It starts from what's there now.
-pub fn change_opened<R: Owned, E>(
+// Commits all that `apply` does to the trees, or nothing if `apply` fails. It starts from what's in
+// the folder now, however long that has been open. `on_checkpoint_damage` is for a shared store,
+// whose trees all have to be copied.
+pub fn change<R: Owned, E>(
   folder: io.Folder,
   apply: fn(edit Forest) -> R fails E,
   on_checkpoint_damage: OnDamage = :stop,

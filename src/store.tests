@@ -8,9 +8,13 @@ with Fs, Disk, FileInfo, FileControl = FakeDisk.new()
 
 data Refused {}
 
+pub fn change_today<R: Owned, E>(store: Path, apply: fn(edit BTree) -> R fails E) -> R {
+  change(open_to_edit(store), (edit trees) => apply(edit trees.today))
+}
+
 // Gives two keys, in different leaves, the same value in one change.
 fn set_both(value: Str, store: Path = "store") {
-  change(store, (edit tree) => for key in ["a", "z"] { tree.put(key, value) })
+  change_today(store, (edit tree) => for key in ["a", "z"] { tree.put(key, value) })
 }
 
 // The value that both keys have in a checkpoint, or today if there's no name.
@@ -25,7 +29,10 @@ fn both(store: Path = "store") -> Text { snapshot(store).both() else panic("the 
 
 fn create_filled() {
   create("store")
-  change("store", (edit tree) => for number in 0..8 { tree.put("m{number}", "-".repeat(1500)) })
+  change_today(
+    "store",
+    (edit tree) => for number in 0..8 { tree.put("m{number}", "-".repeat(1500)) },
+  )
   set_both("old")
 }
 
@@ -38,14 +45,14 @@ test "a snapshot shows earlier changes, and no later ones" {
 
 test "a change that does nothing leaves the store readable" {
   create_filled()
-  change("store", (edit _) => {})
+  change_today("store", (edit _) => {})
   expect both() == "old"
 }
 
 test "a change that fails leaves the files alone" {
   create_filled()
   before = copy Fs.files
-  expect change("store", (edit tree) => {
+  expect change_today("store", (edit tree) => {
     tree.put("a", "new")
     if tree.get("a") is not none { fail Refused {} }
   }) fails Refused {}
@@ -72,7 +79,7 @@ test "a store isn't made over other files, or over one that has lost its head" {
   io.remove("store/head")
   expect create("store") fails Problem.not_empty
   expect snapshot("store") fails Damaged { reason: "the head file is missing" }
-  expect change("elsewhere", (edit _) => {}) fails Problem.no_store
+  expect change_today("elsewhere", (edit _) => {}) fails Problem.no_store
 }
 
 test "a folder that never had a head is no store, and isn't taken for a damaged one" {
@@ -130,7 +137,7 @@ test "a power cut during a compaction loses nothing, and the next change clears 
 
 test "a change succeeds even if there's no room to compact" {
   create_filled()
-  change("store", (edit tree) => tree.put("m4", "-".repeat(100_000)))
+  change_today("store", (edit tree) => tree.put("m4", "-".repeat(100_000)))
   for round in 0..40 {
     Fs.free_bytes = 50_000
     set_both("{round}")
@@ -193,7 +200,7 @@ test "a tree of many levels reopens as it was committed, or as it was compacted"
   create("store")
   var rng = random.new(each(1, 2, 3)), model = Map<List<u8>, List<u8>>()
   for round in 0..30 {
-    change(
+    change_today(
       "store",
       (edit tree) => for _ in 0..20 {
         key = concat(["{rng.below(150)}", "-".repeat(900)])
@@ -228,7 +235,7 @@ test "damage to any node is reported, and a compaction doesn't give it a new che
 
 test "a change succeeds even if its compaction meets damage, which is still reported" {
   create_filled()
-  change("store", (edit tree) => tree.put("m4", "marked".repeat(250)))
+  change_today("store", (edit tree) => tree.put("m4", "marked".repeat(250)))
   var data = io.read("store/data.1")
   data[data.find_bytes("marked") else panic("the value was written")] ^= 1
   io.save("store/data.1", data)
@@ -242,7 +249,7 @@ test "a change succeeds even if its compaction meets damage, which is still repo
 
 test "a change leaves alone a store that takes its store's name while it's under way" {
   create_filled()
-  change("store", (edit tree) => {
+  change_today("store", (edit tree) => {
     io.rename("store", "moved")
     create_filled()
     set_both("confirmed")
@@ -362,7 +369,7 @@ test "only the first change to a shared store copies it, and a refused one doesn
   create_filled()
   link_copy("store", "copy")
   before = copy Fs.files
-  expect change("store", (edit tree) => {
+  expect change_today("store", (edit tree) => {
     tree.put("a", "new")
     if tree.get("a") is not none { fail Refused {} }
   }) fails Refused {}
@@ -415,8 +422,8 @@ test "a copy that's behind doesn't cut the other's changes off their shared file
   expect both() == "ahead" and both("copy") == "old"
 }
 
-fn keep(name: Name, store: Path = "store") {
-  change_forest(store, (edit trees) => trees.keep(name))
+pub fn keep(name: Name, store: Path = "store") {
+  change(open_to_edit(store), (edit trees) => trees.keep(name))
 }
 
 fn value_at(name: Name, store: Path = "store") -> Text? { snapshot(store).both(name) }
@@ -475,7 +482,7 @@ fn current_head() -> Head { read_head(open_to_edit("store")) }
 
 // Fills in a run of large values, or removes them if there's no mark.
 fn set_range(first: Int, count: Int, mark: Str?) {
-  change(
+  change_today(
     "store",
     (edit tree) => for number in first..first + count {
       key = "m{number.zero_pad(3)}"
@@ -510,8 +517,8 @@ test "room that a checkpoint holds isn't taken for garbage, and the rest is stil
   expect current_head().generation == 2 and value_at("full") == "old"
 }
 
-fn restore(name: Name, store: Path = "store") {
-  change_forest(store, (edit trees) => trees.restore(name), on_checkpoint_damage: :go_on)
+pub fn restore(name: Name, store: Path = "store") {
+  change(open_to_edit(store), (edit trees) => trees.restore(name), on_checkpoint_damage: :go_on)
 }
 
 test "going back and forth between checkpoints makes no garbage, but what's lost is reclaimed" {
@@ -531,8 +538,8 @@ test "going back and forth between checkpoints makes no garbage, but what's lost
   expect current_head().generation == 2 and current_head().end < 220 * 1500
 }
 
-fn forget(name: Name, store: Path = "store") {
-  change_forest(store, (edit trees) => trees.forget(name), on_checkpoint_damage: :go_on)
+pub fn forget(name: Name, store: Path = "store") {
+  change(open_to_edit(store), (edit trees) => trees.forget(name), on_checkpoint_damage: :go_on)
 }
 
 test "room is reclaimed once the last checkpoint that needs it is forgotten" {
@@ -615,11 +622,14 @@ test "the room in use is never overstated, and is exact after a forget" (steps: 
 fn create_with_history(edit rng: random.Rng) -> List<forest.Checkpoint> {
   create("store")
   keys = List.filled_by(30, number => "{number}{"-".repeat(900)}")
-  change("store", (edit tree) => for key in keys { tree.put(key, "first") })
+  change_today("store", (edit tree) => for key in keys { tree.put(key, "first") })
   for round in 0..5 {
     keep("{round}")
     if round == 4 or rng.below(4) > 0 {
-      change("store", (edit tree) => for _ in 0..3 { tree.put(keys[rng.below(30)], "{round}") })
+      change_today(
+        "store",
+        (edit tree) => for _ in 0..3 { tree.put(keys[rng.below(30)], "{round}") },
+      )
     }
   }
 

@@ -57,7 +57,7 @@ fn Model.delete(edit self, top: Names, is_recursive: Bool) -> Bool {
 
 // A refusal is caught inside the change, so anything that it left behind would be committed.
 fn is_accepted(apply: fn(edit BTree) fails Refusal | Damaged | io.Error) -> Bool {
-  store.change("store", (edit db) => {
+  store.change_today("store", (edit db) => {
     apply(edit db) catch Refusal(_) { return false }
     true
   })
@@ -140,7 +140,7 @@ test "a tree that grows large agrees with the model" {
 // A store with these entries, written as they are. Its checksums are right even if they're no tree.
 fn store_with(written: [Entry]) -> store.Snapshot {
   store.create("store")
-  store.change(
+  store.change_today(
     "store",
     (edit db) => for entry in written {
       _ = records.allocate_id(edit db)
