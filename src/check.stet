@@ -66,8 +66,7 @@ fn check_checkpoint(edit db: BTree, edit earlier: BTree, todays_next_id: Id) {
   }
 
   unshared = earlier.unshared_leaves(db.saved_root())
-  tree_size = db.saved_root()?.subtree_size else 0
-  if unshared.sum(leaf => leaf.size) * cost_of_changes < tree_size {
+  if unshared.sum(leaf => leaf.size) * cost_of_changes < nodes.tree_size(db.saved_root()) {
     check_changes(edit db, earlier, unshared, next_id)
   } else {
     _ = check(edit db)

@@ -136,7 +136,7 @@ pub fn Forest.keep(edit self, name: Name) {
   root = @today.saved_root()
   @save(Checkpoint { name, number: @next_number, root })
   @next_number += 1
-  @usage = @usage.after_checkpoint(size_of(root))
+  @usage = @usage.after_checkpoint(nodes.tree_size(root))
 }
 
 // Makes today's tree the checkpoint's, except that the ids given out since then stay used up.
@@ -166,7 +166,7 @@ pub fn Forest.restore(edit self, name: Name) {
   first_free = records.next_id(edit @today)
   @today.switch_to(root)
   records.retire_ids(edit @today, first_free)
-  @usage = @usage.after_restore(size_of(root))
+  @usage = @usage.after_restore(nodes.tree_size(root))
 }
 
 // Puts an entry that a checkpoint has back in today's tree, with what was beneath it, and returns
@@ -230,8 +230,6 @@ pub fn Forest.forget(edit self, name: Name) {
 }
 
 fn total_size(extents: Set<Extent>) -> Size { extents.keys().sum(extent => extent.size) }
-
-fn size_of(root: Extent?) -> Size { root?.subtree_size else 0 }
 
 // Where today's tree and the checkpoints were written.
 pub data Written { root: Extent, checkpoints: Summary? }

@@ -27,6 +27,9 @@ pub data Extent {
 
 fn Extent.is_leaf(self) -> Bool { @subtree_size == @size }
 
+// The bytes taken by the tree that has this root.
+pub fn tree_size(root: Extent?) -> Size { root?.subtree_size else 0 }
+
 pub type Link = saved(Extent) | changed(Node)
 
 // A leaf has no children. A branch has one for each cell, whose key is that child's lower bound.

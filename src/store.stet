@@ -132,6 +132,10 @@ fn save_head(folder: io.Folder, head: Head) {
   folder.save("head", encode_head(head))
 }
 
+// The run that wrote this head may have been killed before it synced it, and then a power cut would
+// bring back the one before. Saving it again rules that out, so that an older data file can go.
+fn make_durable(folder: io.Folder, head: Head) { save_head(folder, head) }
+
 // Writers take turns.
 fn lock(folder: io.Folder) -> io.Lock {
   claim if succeeds { io.Folder.lock(shared: false) returned _ }
@@ -236,7 +240,10 @@ pub fn change<R: Owned, E>(
   committed = commit(folder, head, trees, on_checkpoint_damage)
 
   // The change has been made by now, so it mustn't be reported as a failure.
-  reclaim_space(folder, committed, committed.is_mostly_garbage()) catch e {
+  {
+    remove_previous_data(folder, committed)
+    if committed.is_mostly_garbage() { compact_data(folder, committed) }
+  } catch e {
     reason = match e {
       Damaged(damage) => damage.reason
       io.Error(error) => "{error}"
@@ -260,8 +267,9 @@ pub fn compact(path: Path) {
   head = read_head(folder)
   _ = open_data(folder, head)  // If it's lost, the files beside it may be all that there is.
   _ = recover(folder, head)
-  save_head(folder, head)  // The run that wrote it may not have synced it.
-  reclaim_space(folder, head, true)
+  make_durable(folder, head)
+  remove_previous_data(folder, head)
+  compact_data(folder, head)
 }
 
 // Discards what an interrupted run left uncommitted, and returns the data file, ready to be added
@@ -319,8 +327,8 @@ fn commit(
   if recover(folder, head) is some(file) { return commit_in_place(folder, head, file, trees) }
 
   // The data file is shared. One that's older still has to go first, or nothing would remove it.
-  save_head(folder, head)  // The run that wrote it may not have synced it.
-  remove_data(folder, head.generation - 1)
+  make_durable(folder, head)
+  remove_previous_data(folder, head)
   commit_next_generation(folder, head, trees, on_checkpoint_damage)
 }
 
@@ -356,7 +364,7 @@ fn commit_in_place(folder: io.Folder, head: Head, take file: io.File, take trees
   forest.Written { root, checkpoints } = trees.write_changes(edit writer)
   end = writer.finish()
 
-  // The head is saved even if nothing changed, since the run that wrote it may not have synced it.
+  // The head is saved even if nothing changed, for the reason that `make_durable` gives.
   // A restore may change the root and write nothing, and then the file doesn't reach `start`.
   committed = Head { ..head, root, checkpoints, end: if end == start { head.end } else { end } }
   save_head(folder, committed)
@@ -364,21 +372,21 @@ fn commit_in_place(folder: io.Folder, head: Head, take file: io.File, take trees
 }
 
 fn Head.live_size(self) -> Int {
-  tree_size = @root?.subtree_size else 0
+  tree_size = nodes.tree_size(@root)
   if @checkpoints is some(summary) { summary.live_size(tree_size) } else { tree_size }
 }
 
 // A compaction then copies no more bytes than it frees, unless usage.stet has counted too few.
 fn Head.is_mostly_garbage(self) -> Bool { @end - @live_size() > max(@live_size(), min_garbage) }
 
-// The head has to be durable, or a power cut could bring back one that names a removed file.
-fn reclaim_space(folder: io.Folder, head: Head, should_compact: Bool) {
+// A commit to a new data file leaves the old one behind, as does a compaction that's interrupted.
+// The head has to be durable, or a power cut could bring back one that names the removed file.
+fn remove_previous_data(folder: io.Folder, head: Head) { remove_data(folder, head.generation - 1) }
+
+// Moves the nodes that are in use to the next generation's data file.
+fn compact_data(folder: io.Folder, head: Head) {
   claim never uses files except [files.read, remove_data, commit_next_generation]
   claim before commit_next_generation(_, given, _, _) { given == head }
-
-  // A run that was interrupted after it committed a new data file leaves the old one behind.
-  remove_data(folder, head.generation - 1)
-  if not should_compact { return }
 
   _ = commit_next_generation(folder, head, head.trees(open_data(folder, head)), :stop)
   remove_data(folder, head.generation)
