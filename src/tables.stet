@@ -103,8 +103,8 @@ pub spec fn Tables.has_children(self, parent: Id) -> Bool {
   any name: Name { @child(parent, name) is not none }
 }
 
-// Whether every listing so far has had just what the index has for that folder. The proof of a
-// delete takes this as given, and records.tests tests it.
+// Whether every listing so far has had just what the index has for that folder. The proofs of
+// `delete` and `undelete` take this as given, and records.tests tests it.
 pub spec fn lists_truly(saved: Contents) -> Bool {
   (every children(db, parent) returned found {
     every entry: Entry {

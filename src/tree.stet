@@ -7,11 +7,11 @@ import ./moves { Destination }
 import ./nodes { Damaged }
 import ./records { Tables, lists_truly, tables }
 import ./tree_laws {
-  follow, has_created, is_folder, is_sound, locate, locate_entry, locate_folder, starts_sound,
+  follow, has_created, has_room_for, is_folder, is_sound, keeps_records, locate, locate_entry,
+  locate_folder, starts_sound,
 }
 import ./undelete_laws {
-  can_offer, has_room_for, has_undeleted, is_reading, is_subtree, is_undeleting, keeps_paths,
-  keeps_records,
+  can_offer, has_undeleted, is_reading, is_subtree, is_undeleting, keeps_paths,
 }
 import ./walk { Walk }
 

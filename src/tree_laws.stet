@@ -122,6 +122,53 @@ pub proof fn lookups_find_what_is_there(tree: Tables, path: [Name], id: Id) {
   if follow(tree, root, above) is some(folder) { lookups_find_what_is_there(tree, above, folder) }
 }
 
+// Whether the entry's id is free, its folder is there, and no other entry there has its name.
+pub spec fn has_room_for(tree: Tables, new: Entry) -> Bool {
+  tree.entry(new.id) is none
+    and is_folder(tree, new.parent)
+    and tree.child(new.parent, new.name) is none
+}
+
+// Every entry that `before` has is in `after`, with the same record.
+pub spec fn keeps_records(before: Tables, after: Tables) -> Bool {
+  every id: Id {
+    before.entry(id) is none or after.entry(id) == before.entry(id)
+  }
+}
+
+// Both a create and an undelete rest on this.
+pub proof fn adding_keeps_sound(before: Tables, after: Tables, new: Entry) {
+  require is_sound(before), has_room_for(before, new), new.id != root, is_given(before, new.id)
+  require records.adds(before, after, new)
+  claim is_sound(after)
+
+  prove is_reachable(before, new.parent) by { reaches(before, [], root) }
+  prove every id: Id {
+    every route: Route {
+      if is_at(before, route.names, id) {
+        is_reachable(after, id) and (id != new.parent or is_reachable(after, new.id))
+      }
+    }
+  } by {
+    paths_survive_growth(before, after, route.names, id)
+    reaches(after, route.names + [new.name], new.id)
+  }
+}
+
+// Both a create and a restore rest on this.
+proof fn retiring_keeps_sound(before: Tables, after: Tables, first_free: Id) {
+  require is_sound(before), records.retires(before, after, first_free)
+  claim is_sound(after)
+
+  prove every id: Id {
+    every route: Route {
+      if is_at(before, route.names, id) { is_reachable(after, id) }
+    }
+  } by {
+    paths_survive_growth(before, after, route.names, id)
+  }
+}
+
 // `after` is `before` with one more entry, whose id had never been given out.
 pub spec fn has_created(before: Tables, after: Tables, new: Entry) -> Bool {
   not is_given(before, new.id)
@@ -142,18 +189,8 @@ pub proof fn creating_keeps_sound(before: Tables, allocated: Tables, after: Tabl
   about is_sound(before), records.adds(allocated, after, new)
   claim is_sound(after) and has_created(before, after, new)
 
-  records.adding_keeps_step(allocated, after, new)
-  prove is_reachable(before, new.parent) by { reaches(before, [], root) }
-  prove every id: Id {
-    every route: Route {
-      if is_at(before, route.names, id) {
-        is_reachable(after, id) and (id != new.parent or is_reachable(after, new.id))
-      }
-    }
-  } by {
-    paths_survive_growth(before, after, route.names, id)
-    reaches(after, route.names + [new.name], new.id)
-  }
+  retiring_keeps_sound(before, allocated, new.id + 1)
+  adding_keeps_sound(allocated, after, new)
 }
 
 // A restore starts from the checkpoint's tree, and retires the ids below today's next one. That
@@ -167,11 +204,7 @@ pub proof fn restoring_is_safe(today: Tables, kept: Tables, after: Tables, first
     is_given(after, id) == (is_given(today, id) or is_given(kept, id))
   }
 
-  prove every id: Id {
-    every route: Route {
-      if is_at(kept, route.names, id) { is_reachable(after, id) }
-    }
-  }
+  retiring_keeps_sound(kept, after, first_free)
 }
 
 // This gives the prover the path that `is_reachable` asks for.
@@ -180,10 +213,7 @@ pub proof fn reaches(tree: Tables, path: [Name], id: Id) {
 }
 
 pub proof fn paths_survive_growth(before: Tables, after: Tables, path: [Name], id: Id) {
-  require every kept: Id {
-    before.entry(kept) is none or after.entry(kept) == before.entry(kept)
-  }
-
+  require keeps_records(before, after)
   claim if is_at(before, path, id) { is_at(after, path, id) }
 
   if path.size > 0 {

@@ -5,8 +5,8 @@ import ./entries { Entry, Id, Name, root }
 import ./records { Tables }
 import ./tree { Subtree }
 import ./tree_laws {
-  Route, is_at, is_folder, is_given, is_inside, is_reachable, is_sound, parent_of,
-  paths_survive_growth, reaches,
+  Route, adding_keeps_sound, has_room_for, is_at, is_given, is_inside, is_sound, keeps_records,
+  parent_of, paths_survive_growth,
 }
 import ./walk { Walk }
 
@@ -57,13 +57,6 @@ pub spec fn can_offer(kept: Tables, today: Tables, subtree: Subtree) -> Bool {
   }
 }
 
-// Whether the entry is gone, its folder isn't, and no other entry there has its name.
-pub spec fn has_room_for(today: Tables, top: Entry) -> Bool {
-  today.entry(top.id) is none
-    and is_folder(today, top.parent)
-    and today.child(top.parent, top.name) is none
-}
-
 // `after` is `before` with the checkpoint's record of `top`, and of each missing entry whose folder
 // came back.
 pub spec fn has_undeleted(kept: Tables, before: Tables, after: Tables, top: Id) -> Bool {
@@ -72,12 +65,6 @@ pub spec fn has_undeleted(kept: Tables, before: Tables, after: Tables, top: Id) 
     is_parent_back = before.entry(parent) is none and after.entry(parent) is not none
     comes_back = before.entry(id) is none and (id == top or is_parent_back)
     after.entry(id) == if comes_back { kept.entry(id) } else { before.entry(id) }
-  }
-}
-
-pub spec fn keeps_records(before: Tables, after: Tables) -> Bool {
-  every id: Id {
-    before.entry(id) is none or after.entry(id) == before.entry(id)
   }
 }
 
@@ -117,24 +104,6 @@ pub spec fn is_undeleting(
     if kept.entry(entry.id) == entry and back.has(entry.parent) and now.entry(entry.id) is none {
       is_ahead(subtree.beneath, done, entry)
     }
-  }
-}
-
-pub proof fn adding_keeps_sound(before: Tables, after: Tables, new: Entry) {
-  require is_sound(before), has_room_for(before, new), new.id != root, is_given(before, new.id)
-  require records.adds(before, after, new)
-  claim is_sound(after)
-
-  prove is_reachable(before, new.parent) by { reaches(before, [], root) }
-  prove every id: Id {
-    every route: Route {
-      if is_at(before, route.names, id) {
-        is_reachable(after, id) and (id != new.parent or is_reachable(after, new.id))
-      }
-    }
-  } by {
-    paths_survive_growth(before, after, route.names, id)
-    reaches(after, route.names + [new.name], new.id)
   }
 }
 
