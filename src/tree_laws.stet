@@ -165,7 +165,7 @@ proof fn retiring_keeps_sound(before: Tables, after: Tables, first_free: Id) {
       if is_at(before, route.names, id) { is_reachable(after, id) }
     }
   } by {
-    paths_survive_growth(before, after, route.names, id)
+    paths_survive_growth(before, after, route.names, id)  // No record has changed.
   }
 }
 
