@@ -3,6 +3,7 @@ import random
 import system { FakeDisk }
 import ./entries { Name }
 import ./store
+import ./test_files { with_bit_flipped }
 
 with Fs, Disk, FileInfo, FileControl = FakeDisk.new()
 
@@ -143,9 +144,7 @@ test "damage to any node of the catalog, a checkpoint or today's tree is found" 
   expect check_store() == 27
   intact = io.read("store/data.2")
   for at in 0..intact.size by 499 {
-    var flipped = copy intact
-    flipped[at] ^= 1
-    io.save("store/data.2", flipped)
+    io.save("store/data.2", with_bit_flipped(intact, at))
     expect check_store() fails Damaged { .. }
     expect store.compact("store") fails Damaged { .. }
   }
@@ -196,9 +195,7 @@ test "damage is found in each node that a checkpoint doesn't share with the one 
 
   intact = io.read("store/data.1")
   for at in start..end by 499 {
-    var flipped = copy intact
-    flipped[at] ^= 1
-    io.save("store/data.1", flipped)
+    io.save("store/data.1", with_bit_flipped(intact, at))
     expect check_store() fails Damaged { .. }
   }
 }

@@ -1,9 +1,9 @@
 // These tests run the real main on a simulated machine.
-import file_details
 import io
 import random
 import sim
 import server/scenarios { CommandResult, check_all_or_nothing, check_concurrent, run_command }
+import ./test_files
 
 // Runs a command that has to succeed on the store named s, and returns what it prints.
 fn output_of(command: Str, input: Str = "") -> Text {
@@ -12,9 +12,11 @@ fn output_of(command: Str, input: Str = "") -> Text {
   outcome.stdout
 }
 
+fn with_no_store(scene: fn()) { scenarios.run(main, autostart: false, scene) }
+
 // Runs a test on a store that has /a (@1), /a/b (@2), /a/b/f (@3, a file) and /c (@4).
 fn with_sample(scene: fn()) {
-  scenarios.run(main, autostart: false, () => {
+  with_no_store(() => {
     for command in ["init", "mkdir /a", "mkdir /a/b", "create /a/b/f", "mkdir /c"] {
       _ = output_of(command)
     }
@@ -154,7 +156,7 @@ const incomplete = "the script is incomplete: it has no whole end line"
 const after_end = "only blank lines and comments may follow end"
 
 test "a batch that requires an end line is only made if it has one" with scenarios {
-  scenarios.run(main, autostart: false, () => {
+  with_no_store(() => {
     _ = output_of("init")
     script =
       "mkdir /live\nmkdir /next\ncreate /next/end\n  end  # all there\n\n# made by a script\n"
@@ -231,9 +233,7 @@ test "check counts the entries, or reports damage, which no change builds on" wi
   with_sample(() => {
     expect output_of("check") == "ok: 4 entries\n"
 
-    var data = scenarios.read_file_bytes("s/data.1") else panic("the store has a data file")
-    data[data.size - 20] ^= 1
-    scenarios.write_file("s/data.1", data)
+    flip_data_bit(data_bytes().size - 20)
     before = store_files()
     for command in ["s check", "s list /", "s move /a /c", "s compact"] {
       expect run_command(command) == CommandResult {
@@ -247,7 +247,7 @@ test "check counts the entries, or reports damage, which no change builds on" wi
 }
 
 test "whatever fails, a store is made whole or not at all" with scenarios {
-  scenarios.run(main, autostart: false, () => check_all_or_nothing("s init", reads: ["s find /"]))
+  with_no_store(() => check_all_or_nothing("s init", reads: ["s find /"]))
 }
 
 test "whatever fails, an entry is created whole or not at all" with scenarios {
@@ -281,7 +281,7 @@ test "whatever fails, a move that sets off a compaction is whole or not made" wi
     // Each change takes a block of 4 KB, and 256 KB of garbage are allowed.
     for _ in 0..30 { _ = output_of("rename /c d") + output_of("rename /d c") }
     _ = output_of("rename /a/b/f g")
-    expect scenarios.read_file_bytes("s/data.1") is some(file) and file.size > 256 << 10
+    expect data_bytes().size > 256 << 10
 
     // If only the compaction fails, the move still succeeds, so the tree may be in either file.
     either_file: List<Text> = ["s/data.1", "s/data.2"]
@@ -301,13 +301,11 @@ test "a compaction can run beside a reader or a writer" with scenarios {
 }
 
 test "only one of two inits at once makes the store" with scenarios {
-  scenarios.run(main, autostart: false, () => {
-    check_concurrent("s init", "s init", reads: ["s check"])
-  })
+  with_no_store(() => { check_concurrent("s init", "s init", reads: ["s check"]) })
 }
 
 test "a change that's made while a store is being created isn't lost" with scenarios {
-  scenarios.run(main, autostart: false, () => {
+  with_no_store(() => {
     check_concurrent("s init", "s mkdir /a", reads: ["s list /"])
   })
 }
@@ -463,7 +461,7 @@ test "whichever file a store loses, every command reports damage" with scenarios
 
 test "a store that's made and changed while a reader looks isn't taken for damaged" with scenarios {
   operation = each(1..=20)
-  scenarios.run(main, autostart: false, () => {
+  with_no_store(() => {
     scenarios.write_file("s/data.1", "")  // An init has got this far.
     (outcome, made) = sim.pause_at_file_operation(
       operation,
@@ -483,20 +481,12 @@ test "a store that's made and changed while a reader looks isn't taken for damag
 
 // Copies the store s as `cp -al s b` does.
 fn link_copy() {
-  scenarios.main_host().run_function(() => {
-    {
-      io.make_folders("b")
-      for name in io.list_names("s") { file_details.make_hard_link("s/{name}", "b/{name}") }
-      io.sync("b")
-    } catch e {
-      panic("{e}")
-    }
-  })
+  scenarios.main_host().run_function(() => test_files.link_copy("s", "b") catch e { panic("{e}") })
 }
 
 test "a store and its hard-linked copy each keep their own change" with scenarios {
   changes = each(["s mkdir /kept", "b mkdir /x"], ["b mkdir /x", "s mkdir /kept"])
-  scenarios.run(main, autostart: false, () => {
+  with_no_store(() => {
     _ = output_of("init") + output_of("mkdir /a")
     link_copy()
     for command in changes {
@@ -642,7 +632,7 @@ test "a restore that has no node to write leaves a store that opens" with scenar
 }
 
 test "a checkpoint of a new store can be restored" with scenarios {
-  scenarios.run(main, autostart: false, () => {
+  with_no_store(() => {
     _ = output_of("init") + output_of("checkpoint new") + output_of("restore new")
     expect output_of("mkdir /a") == "@1\n" and output_of("restore new") == ""
     expect output_of("list /") == "" and output_of("mkdir /a") == "@2\n"
@@ -698,7 +688,7 @@ test "a checkpoint can be forgotten while it's being read or restored" with scen
 }
 
 test "a reorganization is reviewed and taken back" with scenarios {
-  scenarios.run(main, autostart: false, () => {
+  with_no_store(() => {
     _ = output_of("init")
     setup = """
       mkdir /src
@@ -769,9 +759,7 @@ test "check counts today's entries, and reports damage that only a checkpoint ha
     _ = output_of("checkpoint x") + output_of("delete -r /a")
     expect output_of("check") == "ok: 1 entry\n"
 
-    var data = scenarios.read_file_bytes("s/data.1") else panic("the store has a data file")
-    data[12288 + 20] ^= 1
-    scenarios.write_file("s/data.1", data)
+    flip_data_bit(12288 + 20)
     expect output_of("list /") == "@4\tfolder\t/c\n"
     for command in ["list / --at x", "diff x", "restore x", "undelete x /a", "compact"] {
       expect run_command("s {command}").exit_code == 3
@@ -788,9 +776,7 @@ fn data_bytes() -> List<u8> {
 }
 
 fn flip_data_bit(at: Int) {
-  var data = data_bytes()
-  data[at] ^= 1
-  scenarios.write_file("s/data.1", data)
+  scenarios.write_file("s/data.1", test_files.with_bit_flipped(data_bytes(), at))
 }
 
 fn create_with_files(count: Int) {
@@ -801,7 +787,7 @@ fn create_with_files(count: Int) {
 // Runs a test on a store whose checkpoints, one and two, share a damaged root. Today's tree is
 // sound.
 fn with_shared_damage(file_count: Int, scene: fn()) {
-  scenarios.run(main, autostart: false, () => {
+  with_no_store(() => {
     create_with_files(file_count)
     root_end = data_bytes().size
     _ = output_of("checkpoint one") + output_of("checkpoint two") + output_of("mkdir /work")
@@ -846,7 +832,7 @@ test "whatever fails, a shared store forgets a damaged checkpoint whole or not a
 }
 
 test "a checkpoint that's made first takes back the restore of a damaged one" with scenarios {
-  scenarios.run(main, autostart: false, () => {
+  with_no_store(() => {
     create_with_files(3000)
     _ = output_of("checkpoint c") + output_of("batch", "delete -r /d\nmkdir /work\n")
     flip_data_bit(data_bytes().find_bytes("file1500") else panic("the name was written"))
@@ -864,7 +850,7 @@ test "wherever a restored checkpoint is damaged, a sound one can be restored" (
   is_changed: Bool,
   is_linked: Bool,
 ) with scenarios {
-  scenarios.run(main, autostart: false, () => {
+  with_no_store(() => {
     create_with_files(200)
     tree_size = data_bytes().size
     _ = output_of("checkpoint c") + output_of("batch", "delete -r /d\nmkdir /work\n")
@@ -894,7 +880,7 @@ test "whatever fails, a shared store's checkpoints are changed whole or not at a
 }
 
 test "a deleted folder comes back to its parent, and later work is kept" with scenarios {
-  scenarios.run(main, autostart: false, () => {
+  with_no_store(() => {
     _ = output_of("init")
     setup = """
       mkdir /src
@@ -978,7 +964,7 @@ test "an undelete leaves a folder that was moved out as it is now" with scenario
 }
 
 test "an undelete needs its name to be free, and refills no folder that moved out" with scenarios {
-  scenarios.run(main, autostart: false, () => {
+  with_no_store(() => {
     expect output_of("init") == ""
     setup = "mkdir /a\nmkdir /a/b\ncreate /a/b/c\ncreate /a/f\nmkdir /k\n"
     expect output_of("batch", setup) == "@1\n@2\n@3\n@4\n@5\n"
@@ -1203,7 +1189,7 @@ fn Model.expect_agreement(self) {
 }
 
 test "checkpoints agree with whole copies of the tree" (steps: List<Step>) with scenarios {
-  scenarios.run(main, autostart: false, () => {
+  with_no_store(() => {
     _ = output_of("init")
     var model = Model {}
     for step in steps { model.take_step(step) }
@@ -1213,7 +1199,7 @@ test "checkpoints agree with whole copies of the tree" (steps: List<Step>) with 
 
 test "checkpoints of a tree that grows large agree with whole copies of it" with scenarios {
   var rng = random.new(each(1, 2, 3)), model = Model {}
-  scenarios.run(main, autostart: false, () => {
+  with_no_store(() => {
     _ = output_of("init")
     for round in 1..=400 {
       (first, second) = (u8(rng.below(256)), u8(rng.below(256)))
@@ -1236,7 +1222,7 @@ test "checkpoints of a tree that grows large agree with whole copies of it" with
 
 test "undeletes after moves and deletes agree with whole copies of the tree" with scenarios {
   var rng = random.new(each(1..=5)), model = Model {}
-  scenarios.run(main, autostart: false, () => {
+  with_no_store(() => {
     _ = output_of("init")
     for _ in 0..60 {
       kind: Kind = if rng.below(5) == 0 { :file } else { :folder }

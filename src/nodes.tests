@@ -1,4 +1,5 @@
 import system { FakeDisk }
+import ./test_files { with_bit_flipped }
 
 with Fs, Disk, FileInfo, FileControl = FakeDisk.new()
 
@@ -30,8 +31,7 @@ test "a change to any byte of a node is reported, and so is a cut there" {
   extent = save(node_with("key", "value"))
   intact = io.read("data")
   for at in 0..intact.size {
-    var flipped = copy intact
-    flipped[at] ^= 1
+    flipped = with_bit_flipped(intact, at)
     for contents in [flipped[..], intact[..at]] {
       io.save("data", contents)
       expect Reader(io.open("data")).read(extent) fails Damaged { .. }

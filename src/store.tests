@@ -2,7 +2,7 @@ import codec
 import file_details
 import random
 import system { FakeDisk }
-import ./entries { Name }
+import ./test_files { flip_bit, flip_bit_in, link_copy, with_bit_flipped }
 
 with Fs, Disk, FileInfo, FileControl = FakeDisk.new()
 
@@ -26,6 +26,13 @@ fn Snapshot.both(self, at: Name? = none) -> Text? {
 }
 
 fn both(store: Path = "store") -> Text { snapshot(store).both() else panic("the keys are there") }
+
+fn change_and_refuse() {
+  change_today("store", (edit tree) => {
+    tree.put("a", "new")
+    if tree.get("a") is not none { fail Refused {} }
+  })
+}
 
 fn create_filled() {
   create("store")
@@ -52,11 +59,7 @@ test "a change that does nothing leaves the store readable" {
 test "a change that fails leaves the files alone" {
   create_filled()
   before = copy Fs.files
-  expect change_today("store", (edit tree) => {
-    tree.put("a", "new")
-    if tree.get("a") is not none { fail Refused {} }
-  }) fails Refused {}
-
+  expect change_and_refuse() fails Refused {}
   expect Fs.files == before
 }
 
@@ -94,8 +97,7 @@ test "a damaged head is reported, and isn't taken for an older one" {
   create_filled()
   intact = io.read("store/head")
   for at in 0..intact.size {
-    var flipped = copy intact
-    flipped[at] ^= 1
+    flipped = with_bit_flipped(intact, at)
     for contents in [flipped[..], intact[..at]] {
       io.save("store/head", contents)
       expect snapshot("store") fails Damaged { .. }
@@ -144,7 +146,7 @@ test "a change succeeds even if there's no room to compact" {
   }
 
   expect both() == "39" and io.list_names("store") == ["data.1", "head"]
-  expect read_head(open_to_edit("store")).is_mostly_garbage()
+  expect current_head().is_mostly_garbage()
 
   Fs.free_bytes = 1_000_000
   set_both("new")
@@ -224,8 +226,7 @@ test "damage to any node is reported, and a compaction doesn't give it a new che
   compact("store")  // Every byte of the file is now in use.
   intact = io.read("store/data.2")
   for at in 0..intact.size by 97 {
-    var flipped = copy intact
-    flipped[at] ^= 1
+    flipped = with_bit_flipped(intact, at)
     io.save("store/data.2", flipped)
     expect everything() fails Damaged { .. }
     expect compact("store") fails Damaged { .. }
@@ -236,13 +237,10 @@ test "damage to any node is reported, and a compaction doesn't give it a new che
 test "a change succeeds even if its compaction meets damage, which is still reported" {
   create_filled()
   change_today("store", (edit tree) => tree.put("m4", "marked".repeat(250)))
-  var data = io.read("store/data.1")
-  data[data.find_bytes("marked") else panic("the value was written")] ^= 1
-  io.save("store/data.1", data)
+  flip_bit_in(data_path(), "marked")
 
   for round in 0..50 { set_both("{round}") }
-  expect read_head(open_to_edit("store")).is_mostly_garbage()
-    and io.list_names("store") == ["data.1", "head"]
+  expect current_head().is_mostly_garbage() and io.list_names("store") == ["data.1", "head"]
   expect both() == "49"
   expect everything() fails Damaged { .. }
 }
@@ -295,13 +293,6 @@ test "who may read or write the store's files never changes" (shared: u8, user: 
 
   expect io.exists("store/data.1") == (work is :change)
   expect io.list_names("store").map(name => access_to(name)) == [access, access]
-}
-
-// Does what `cp -al` does, so even what an interrupted run left behind is shared.
-fn link_copy(from: Path, to: Path) {
-  io.make_folders(to)
-  for name in io.list_names(from) { file_details.make_hard_link("{from}/{name}", "{to}/{name}") }
-  io.sync(to)
 }
 
 type Action = link_copy | change | compact
@@ -369,11 +360,7 @@ test "only the first change to a shared store copies it, and a refused one doesn
   create_filled()
   link_copy("store", "copy")
   before = copy Fs.files
-  expect change_today("store", (edit tree) => {
-    tree.put("a", "new")
-    if tree.get("a") is not none { fail Refused {} }
-  }) fails Refused {}
-
+  expect change_and_refuse() fails Refused {}
   expect Fs.files == before
 
   for value in ["second", "third"] {
@@ -646,9 +633,7 @@ fn damage_checkpoints(kept: [forest.Checkpoint], edit rng: random.Rng) -> List<N
   chosen.truncate(1 + rng.below(3))
   damaged = kept.filter(one => nodes_beneath([one.root]).any(extent => chosen.has(extent)))
 
-  var data = io.read(data_path())
-  for extent in chosen { data[extent.at + rng.below(extent.size)] ^= 1 }
-  io.save(data_path(), data)
+  for extent in chosen { flip_bit(data_path(), extent.at + rng.below(extent.size)) }
   damaged.map(one => one.name)
 }
 
@@ -698,9 +683,7 @@ test "a forget still reports a damaged branch that today's tree shares with the 
   _ = create_with_history(edit rng)
   keep("twin")
   branches = nodes_beneath([current_head().root]).keys().filter(one => one.subtree_size > one.size)
-  var data = io.read(data_path())
-  data[branches[each(0, branches.size - 1)].at] ^= 1
-  io.save(data_path(), data)
+  flip_bit(data_path(), branches[each(0, branches.size - 1)].at)
 
   if each(true, false) { link_copy("store", "copy") }
   expect forget("0") fails Damaged { .. }
@@ -710,9 +693,7 @@ test "a shared store isn't copied with damage in today's tree, even if a checkpo
   create_filled()
   set_both("marked")
   for name in ["one", "two"] { keep(name) }
-  var data = io.read(data_path())
-  data[data.find_bytes("marked") else panic("the value was written")] ^= 1
-  io.save(data_path(), data)
+  flip_bit_in(data_path(), "marked")
 
   link_copy("store", "copy")
   expect forget("one") fails Damaged { .. }
