@@ -1,6 +1,6 @@
 // These tests run the real main on a simulated machine.
 import io
-import server/scenarios { CommandResult, check_all_or_nothing, run_command }
+import server/scenarios { CommandResult, run_command }
 import ./test_files
 
 // Runs a command that has to succeed on the store named s, and returns what it prints.
@@ -27,7 +27,7 @@ pub fn store_files() -> List<List<u8>?> {
   ["s/head", "s/data.1"].map(path => scenarios.read_file_bytes(path))
 }
 
-fn expect_refusal(command: Str, message: Str, input: [u8] = []) {
+pub fn expect_refusal(command: Str, message: Str, input: [u8] = []) {
   before = store_files()
   expect run_command("s {command}", input: input)
     == CommandResult { exit_code: 1, stderr: "subtree: {message}\n" }
@@ -123,96 +123,7 @@ test "a folder that isn't empty is only deleted with -r, and its ids aren't reus
   })
 }
 
-const swap_names = "rename /a spare\nrename /c a\nrename /spare c\n"
-
-test "a batch makes its changes in order, and prints the new ids" with scenarios {
-  with_sample(() => {
-    script = "# Swap them.\n{swap_names}\nmkdir '/a/my work'\r\ncreate @5/g\ndelete -r /c/b\n"
-    expect output_of("batch", script) == "@5\n@6\n" and output_of("batch", "") == ""
-    expect output_of("list -r /")
-      == "@4\tfolder\t/a\n@5\tfolder\t/a/my work\n@6\tfile\t/a/my work/g\n@1\tfolder\t/c\n"
-  })
-}
-
-test "one bad line refuses the whole batch" with scenarios {
-  with_sample(() => {
-    for (line, reason) in [
-      ("move /c /c/d\n", "a folder can't be moved inside itself"),
-      ("list /\n", "a batch takes only mkdir, create, rename, move and delete"),
-      ("frob /a\n", "unknown command frob"),
-      ("mkdir '/x\n", "it has an open quote, or ends with a backslash"),
-      ("delete -r /a", "it has no newline, so it may have been cut short"),
-    ] {
-      expect_refusal("batch", "line 2: {reason}", "mkdir /c/d\n{line}")
-    }
-
-    expect_refusal("batch", "line 1: it isn't UTF-8", [0xff, '\n'])
-  })
-}
-
-const incomplete = "the script is incomplete: it has no whole end line"
-const after_end = "only blank lines and comments may follow end"
-
-test "a batch that requires an end line is only made if it has one" with scenarios {
-  with_no_store(() => {
-    _ = output_of("init")
-    script =
-      "mkdir /live\nmkdir /next\ncreate /next/end\n  end  # all there\n\n# made by a script\n"
-    expect output_of("batch --require-end", script) == "@1\n@2\n@3\n"
-
-    expect_refusal("batch --require-end", incomplete, "mkdir /spare\nrename /live old\n")
-    expect_refusal("batch --require-end", incomplete, "")
-    two_ends = "rename /live old\nend\nrename /next live\nend\n"
-    expect_refusal("batch --require-end", "line 3: {after_end}", two_ends)
-    expect_refusal("batch", "line 2: unknown command end", "delete -r /next\nend\n")
-
-    swap = "rename /live old\nrename /next live\nmkdir /next\nend\n"
-    expect output_of("batch --require-end", swap) == "@4\n"
-    expect output_of("list -r /")
-      == "@2\tfolder\t/live\n@3\tfile\t/live/end\n@4\tfolder\t/next\n@1\tfolder\t/old\n"
-  })
-}
-
-test "an end line is read like any other, and may be all that there is" with scenarios {
-  with_sample(
-    () => for script in ["end\n", "end\r\n\r\n", "\n\t'end' #\n  \n# end\n"] {
-      expect output_of("batch --require-end", script) == ""
-    }
-  )
-}
-
-test "a script's first fault is reported, and a missing end line comes last" with scenarios {
-  with_sample(
-    () => for (lines, message) in [
-      ("end\nend\n", "line 3: {after_end}"),
-      ("end\n\n# more\nfrob\n", "line 5: {after_end}"),
-      ("end\n'open\n", "line 3: it has an open quote, or ends with a backslash"),
-      ("end\ndelete /c/d", "line 3: it has no newline, so it may have been cut short"),
-      ("end\n# more", "line 3: it has no newline, so it may have been cut short"),
-      ("end now\nend\n", "line 2: end has to be alone on its line"),
-      ("end ''\n", "line 2: end has to be alone on its line"),
-      ("end#x\n", "line 2: unknown command \"end#x\""),
-      ("frob\n", "line 2: unknown command frob"),
-      ("delete /x\nend\nend\n", "line 2: /x doesn't exist"),
-      ("delete /x\nmkdir /cut", "line 2: /x doesn't exist"),
-      ("delete /x", "{incomplete}"),
-      ("# end\n", "{incomplete}"),
-    ] {
-      expect_refusal("batch --require-end", message, "mkdir /c/d\n{lines}")
-    }
-  )
-}
-
-test "a script that's cut at any byte before its end line's newline is refused" with scenarios {
-  script = "{swap_names}\n# end\ncreate '/a/é end'\r\nrename @5 end\n end # done\r\n"
-  with_sample(() => {
-    for size in 0..script.size {
-      expect_refusal("batch --require-end", incomplete, script.bytes[..size])
-    }
-
-    expect output_of("batch --require-end", script) == "@5\n"
-  })
-}
+pub const swap_names = "rename /a spare\nrename /c a\nrename /spare c\n"
 
 test "a bad command line exits with 2, and a damaged store with 3" with scenarios {
   with_sample(() => {
@@ -224,49 +135,6 @@ test "a bad command line exits with 2, and a damaged store with 3" with scenario
       exit_code: 3,
       stderr: "subtree: the store is damaged: the head file can't be read\n",
     }
-  })
-}
-
-test "whatever fails, a store is made whole or not at all" with scenarios {
-  with_no_store(() => check_all_or_nothing("s init", reads: ["s find /"]))
-}
-
-test "whatever fails, an entry is created whole or not at all" with scenarios {
-  with_sample(() => check_all_or_nothing("s mkdir /c/d", reads: ["s find /c/d", "s find @5"]))
-}
-
-test "whatever fails, a move is made whole or not at all" with scenarios {
-  command = each("s move /a /c --as d", "s move @1 /c", "s rename /a z")
-  with_sample(() => check_all_or_nothing(command, reads: ["s list -r /", "s find @3", "s check"]))
-}
-
-test "whatever fails, a subtree is deleted whole or not at all" with scenarios {
-  with_sample(() => check_all_or_nothing("s delete -r /a", reads: [
-    "s list -r /", "s find @3", "s check",
-  ]))
-}
-
-test "whatever fails, a batch is made whole or not at all" with scenarios {
-  script = "{swap_names}delete /c/b/f\n"
-  with_sample(() => check_all_or_nothing("s batch", input: script, reads: ["s list -r /"]))
-}
-
-test "whatever fails, a compaction keeps the tree" with scenarios {
-  with_sample(() => check_all_or_nothing("s compact", reads: [
-    "s list -r /", "s find @3", "s check",
-  ]))
-}
-
-test "whatever fails, a move that sets off a compaction is whole or not made" with scenarios {
-  with_sample(() => {
-    // Each change takes a block of 4 KB, and 256 KB of garbage are allowed.
-    for _ in 0..30 { _ = output_of("rename /c d") + output_of("rename /d c") }
-    _ = output_of("rename /a/b/f g")
-    expect data_bytes().size > 256 << 10
-
-    // If only the compaction fails, the move still succeeds, so the tree may be in either file.
-    either_file: List<Text> = ["s/data.1", "s/data.2"]
-    check_all_or_nothing("s move /a /c", reads: ["s list -r /"], ignored_files: either_file)
   })
 }
 
@@ -330,32 +198,6 @@ test "naming a checkpoint that isn't there is refused" with scenarios {
   })
 }
 
-test "a batch takes no command about checkpoints" with scenarios {
-  with_sample(() => {
-    _ = output_of("checkpoint x")
-    for line in [
-      "checkpoint y", "checkpoints", "diff x", "restore x", "forget x", "undelete x /a",
-    ] {
-      message = "line 1: a batch takes only mkdir, create, rename, move and delete"
-      expect_refusal("batch", message, "{line}\n")
-    }
-  })
-}
-
-test "whatever fails, a checkpoint is made whole or not at all" with scenarios {
-  with_sample(() => check_all_or_nothing("s checkpoint x", reads: [
-    "s checkpoints", "s list -r / --at x", "s list -r /",
-  ]))
-}
-
-test "whatever fails, a change or a compaction keeps a checkpoint" with scenarios {
-  command = each("s delete -r /a", "s compact")
-  with_sample(() => {
-    _ = output_of("checkpoint x") + output_of("rename /c d")
-    check_all_or_nothing(command, reads: ["s list -r / --at x", "s list -r /"])
-  })
-}
-
 test "a restore goes back or forward, with the old ids, and gives none out again" with scenarios {
   with_sample(() => {
     before = output_of("list -r /") + output_of("checkpoint before")
@@ -391,14 +233,6 @@ test "a checkpoint of a new store can be restored" with scenarios {
   })
 }
 
-test "whatever fails, a restore is made whole or not at all" with scenarios {
-  change = each("move /a /c", "mkdir /d")
-  with_sample(() => {
-    _ = output_of("checkpoint x") + output_of(change) + output_of("checkpoint y")
-    check_all_or_nothing("s restore x", reads: ["s list -r /", "s list -r / --at y", "s check"])
-  })
-}
-
 test "forget removes just that checkpoint, and frees its name" with scenarios {
   with_sample(() => {
     before = output_of("list -r /") + output_of("checkpoint x") + output_of("checkpoint y")
@@ -411,14 +245,6 @@ test "forget removes just that checkpoint, and frees its name" with scenarios {
     expect output_of("list -r / --at x") == "@4\tfolder\t/c\n"
     expect output_of("forget y") + output_of("forget x") + output_of("checkpoints") == ""
     expect output_of("check") == "ok: 1 entry\n"
-  })
-}
-
-test "whatever fails, a checkpoint is forgotten whole or not at all" with scenarios {
-  with_sample(() => {
-    _ = output_of("checkpoint x") + output_of("delete -r /a")
-    if each(true, false) { _ = output_of("checkpoint y") }
-    check_all_or_nothing("s forget x", reads: ["s checkpoints", "s list -r / --at x", "s check"])
   })
 }
 
@@ -610,12 +436,5 @@ test "what a restore took away can be undeleted from a later checkpoint" with sc
     _ = output_of("restore x")
     expect output_of("undelete y /c/d") == "@5\tfolder\t/c/d\n"
     expect output_of("mkdir /e") == "@6\n" and output_of("check") == "ok: 6 entries\n"
-  })
-}
-
-test "whatever fails, a subtree is undeleted whole or not at all" with scenarios {
-  with_sample(() => {
-    _ = output_of("checkpoint x") + output_of("batch", "delete -r /a\nmkdir /d\n")
-    check_all_or_nothing("s undelete x /a", reads: ["s list -r /", "s list -r / --at x", "s check"])
   })
 }
