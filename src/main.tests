@@ -1,14 +1,11 @@
-// These tests run the real main on a simulated machine.
+// These tests run the real main on a simulated machine. They cover the commands about entries, and
+// scenes/ has a file for each other subject, which uses the helpers here.
 import io
 import server/scenarios { CommandResult, run_command }
 import ./test_files
 
-// Runs a command that has to succeed on the store named s, and returns what it prints.
-pub fn output_of(command: Str, input: Str = "") -> Text {
-  outcome = run_command("s {command}", input: input)
-  expect outcome.exit_code == 0 and outcome.stderr == ""
-  outcome.stdout
-}
+// A batch that swaps the names of the sample's /a and /c.
+pub const swap_names = "rename /a spare\nrename /c a\nrename /spare c\n"
 
 pub fn with_no_store(scene: fn()) { scenarios.run(main, autostart: false, scene) }
 
@@ -23,8 +20,11 @@ pub fn with_sample(scene: fn()) {
   })
 }
 
-pub fn store_files() -> List<List<u8>?> {
-  ["s/head", "s/data.1"].map(path => scenarios.read_file_bytes(path))
+// Runs a command that has to succeed on the store named s, and returns what it prints.
+pub fn output_of(command: Str, input: Str = "") -> Text {
+  outcome = run_command("s {command}", input: input)
+  expect outcome.exit_code == 0 and outcome.stderr == ""
+  outcome.stdout
 }
 
 pub fn expect_refusal(command: Str, message: Str, input: [u8] = []) {
@@ -32,6 +32,28 @@ pub fn expect_refusal(command: Str, message: Str, input: [u8] = []) {
   expect run_command("s {command}", input: input)
     == CommandResult { exit_code: 1, stderr: "subtree: {message}\n" }
   expect store_files() == before
+}
+
+pub fn listing_of(store: Str) -> Text {
+  expect run_command("{store} check").exit_code == 0
+  run_command("{store} list -r /").stdout
+}
+
+pub fn store_files() -> List<List<u8>?> {
+  ["s/head", "s/data.1"].map(path => scenarios.read_file_bytes(path))
+}
+
+pub fn data_bytes() -> List<u8> {
+  scenarios.read_file_bytes("s/data.1") else panic("the store has a data file")
+}
+
+pub fn remove_store(store: Path) {
+  scenarios.main_host().run_function(() => io.remove_tree(store) catch e { panic("{e}") })
+}
+
+// Copies the store s as `cp -al s b` does.
+pub fn link_copy() {
+  scenarios.main_host().run_function(() => test_files.link_copy("s", "b") catch e { panic("{e}") })
 }
 
 test "a new entry is found by its path and by its id" with scenarios {
@@ -123,8 +145,6 @@ test "a folder that isn't empty is only deleted with -r, and its ids aren't reus
   })
 }
 
-pub const swap_names = "rename /a spare\nrename /c a\nrename /spare c\n"
-
 test "a bad command line exits with 2, and a damaged store with 3" with scenarios {
   with_sample(() => {
     expect run_command("s mkdir a").exit_code == 2
@@ -136,22 +156,4 @@ test "a bad command line exits with 2, and a damaged store with 3" with scenario
       stderr: "subtree: the store is damaged: the head file can't be read\n",
     }
   })
-}
-
-pub fn remove_store(store: Path) {
-  scenarios.main_host().run_function(() => io.remove_tree(store) catch e { panic("{e}") })
-}
-
-pub fn listing_of(store: Str) -> Text {
-  expect run_command("{store} check").exit_code == 0
-  run_command("{store} list -r /").stdout
-}
-
-// Copies the store s as `cp -al s b` does.
-pub fn link_copy() {
-  scenarios.main_host().run_function(() => test_files.link_copy("s", "b") catch e { panic("{e}") })
-}
-
-pub fn data_bytes() -> List<u8> {
-  scenarios.read_file_bytes("s/data.1") else panic("the store has a data file")
 }
