@@ -145,6 +145,30 @@ test "a folder that isn't empty is only deleted with -r, and its ids aren't reus
   })
 }
 
+test "refused moves leave no trace, and one by id is found after a compaction" with scenarios {
+  with_no_store(() => {
+    expect output_of("init") == ""
+    setup = """
+      mkdir /a
+      mkdir /a/b
+      create /a/b/x
+      mkdir /k
+      create /k/x
+      mkdir '/a/My work'
+      mkdir @6/x
+      create /a/X
+
+      """
+    expect output_of("batch", setup) == "@1\n@2\n@3\n@4\n@5\n@6\n@7\n@8\n"
+    expect_refusal("move /a /a/b", "a folder can't be moved inside itself")
+    expect_refusal("move /a /k --as x", "the folder already has an entry named x")
+    expect output_of("move @1 //k/ --as z") == "" and output_of("compact") == ""
+    expect output_of("search / x")
+      == "@5\tfile\t/k/x\n@7\tfolder\t/k/z/My work/x\n@3\tfile\t/k/z/b/x\n"
+    expect output_of("check") == "ok: 8 entries\n"
+  })
+}
+
 test "a bad command line exits with 2, and a damaged store with 3" with scenarios {
   with_sample(() => {
     expect run_command("s mkdir a").exit_code == 2
