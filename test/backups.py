@@ -10,24 +10,14 @@ import tempfile
 import time
 from pathlib import Path
 
+from helpers import PROGRAM, run, state_of
+
 README = (Path(__file__).resolve().parent.parent / "README.md").read_text()
 COMMANDS = re.findall(r"(?:^    .*\n)+", README.split("\n## Backups\n")[1].split("\n## ")[0], re.M)
 TOP = os.getcwd()
 
-os.symlink(os.environ["PROGRAM"], "subtree")
+os.symlink(PROGRAM, "subtree")
 os.environ["PATH"] = TOP + os.pathsep + os.environ["PATH"]
-
-
-def run(*words):
-    return subprocess.run(["subtree", *words], stdout=subprocess.PIPE, text=True, check=True).stdout
-
-
-# Today's listing, and each checkpoint's name and listing.
-def state_of(store):
-    assert run(store, "check").startswith("ok: ")
-    names = run(store, "checkpoints").splitlines()
-    kept = [(name, run(store, "list", "-r", "/", "--at", name)) for name in names]
-    return run(store, "list", "-r", "/"), kept
 
 
 # Runs a command with `name` as the backup's, and returns whether it worked. If not, it must say so.

@@ -1,21 +1,15 @@
 #!/usr/bin/env python3
 # Compares the time that the built program, $PROGRAM, takes to check a store with the time that its
 # trees take alone. It counts processor time, which other programs hardly affect.
-import os
 import random
 import resource
 import shutil
-import subprocess
 import tempfile
 
-PROGRAM = os.environ["PROGRAM"]
+from helpers import run
+
 FILES, FOLDERS = 50_000, 500
 rng = random.Random(1)
-
-
-def run(*words, lines=()):
-    script = "".join(f"{line}\n" for line in lines)
-    subprocess.run([PROGRAM, *words], input=script.encode(), stdout=subprocess.DEVNULL, check=True)
 
 
 def seconds_to_check(stores):

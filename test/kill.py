@@ -1,29 +1,17 @@
 #!/usr/bin/env python3
 # Kills the built program, $PROGRAM, at random moments as it moves a subtree back and forth. Most
 # runs start from what a killed one left, so recoveries and compactions are killed too.
-import os
 import random
-import subprocess
-import time
 
-COMMAND = [os.environ["PROGRAM"], "s"]
+from helpers import run, run_and_kill, time_change
 
+run("s", "init")
+files = [f"create /left/top/file{number}" for number in range(2000)]
+run("s", "batch", lines=["mkdir /left", "mkdir /right", "mkdir /left/top"] + files)
 
-def run(*words, script=None):
-    done = subprocess.run(COMMAND + list(words), input=script, stdout=subprocess.PIPE, text=True)
-    assert done.returncode == 0, words
-    return done.stdout
-
-
-run("init")
-files = "".join(f"create /left/top/file{number}\n" for number in range(2000))
-run("batch", script="mkdir /left\nmkdir /right\nmkdir /left/top\n" + files)
-
-listings = {"/left": run("list", "-r", "/")}
-started = time.monotonic()
-run("move", "@3", "/right")
-move_seconds = time.monotonic() - started
-listings["/right"] = run("list", "-r", "/")
+listings = {"/left": run("s", "list", "-r", "/")}
+seconds = time_change("s", "move", "@3", "/right")
+listings["/right"] = run("s", "list", "-r", "/")
 assert listings["/right"].count("/right/top/") == 2000 and "/left/" not in listings["/right"]
 
 rng = random.Random(1)
@@ -31,18 +19,15 @@ here, there = "/right", "/left"
 kills = 0
 for attempt in range(400):
     is_move = attempt % 5 != 0
-    process = subprocess.Popen(COMMAND + (["move", "@3", there] if is_move else ["compact"]))
-    time.sleep(rng.uniform(0, 1.2 * min(move_seconds, 0.05)))
-    process.kill()
-    code = process.wait()
-    assert code in (0, -9), code
-    kills += code != 0
+    words = ["move", "@3", there] if is_move else ["compact"]
+    is_confirmed = run_and_kill("s", *words, after=rng.uniform(0, seconds))
+    kills += not is_confirmed
 
-    listing = run("list", "-r", "/")
-    if is_move and (code == 0 or listing != listings[here]):
+    listing = run("s", "list", "-r", "/")
+    if is_move and (is_confirmed or listing != listings[here]):
         here, there = there, here
     assert listing == listings[here], f"attempt {attempt} left the wrong tree"
-    assert run("check") == "ok: 2,003 entries\n"
+    assert run("s", "check") == "ok: 2,003 entries\n"
 
 assert kills > 0
 print(f"{kills} of 400 runs were killed")

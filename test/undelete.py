@@ -1,36 +1,25 @@
 #!/usr/bin/env python3
 # Kills the built program, $PROGRAM, at random moments as it undeletes a folder. Now and then it
 # goes on in a hard-linked copy.
-import os
 import random
-import subprocess
-import time
 
-PROGRAM = os.environ["PROGRAM"]
-
-
-def run(*words, script=None):
-    return subprocess.run(
-        [PROGRAM, *words], input=script, stdout=subprocess.PIPE, text=True, check=True
-    ).stdout
+from helpers import link_copy, run, run_and_kill, state_of, time_change
 
 
 def listing_of(store):
-    assert run(store, "check").startswith("ok: ")
-    assert run(store, "list", "-r", "/", "--at", "x") == kept
-    return run(store, "list", "-r", "/")
+    today, checkpoints = state_of(store)
+    assert checkpoints == [("x", kept)]
+    return today
 
 
 store = "s"
 run(store, "init")
-files = "".join(f"create /work/lib/file{number}\n" for number in range(2000))
-run(store, "batch", script="mkdir /work\nmkdir /work/lib\n" + files)
+files = [f"create /work/lib/file{number}" for number in range(2000)]
+run(store, "batch", lines=["mkdir /work", "mkdir /work/lib"] + files)
 kept = run(store, "list", "-r", "/")
 run(store, "checkpoint", "x")
 run(store, "delete", "-r", "@2")
-started = time.monotonic()
-run(store, "undelete", "x", "/work/lib")
-change_seconds = time.monotonic() - started
+seconds = time_change(store, "undelete", "x", "/work/lib")
 
 rng = random.Random(1)
 kills, left_behind = 0, {}
@@ -43,18 +32,13 @@ for attempt in range(200):
 
     if attempt % 10 == 9:
         left_behind[store] = before
-        subprocess.run(["flock", store, "cp", "-al", store, f"copy{attempt}"], check=True)
-        store = f"copy{attempt}"
+        store = link_copy(store, f"copy{attempt}")
 
     words = [store, "undelete", "x", "/work/lib"]
-    process = subprocess.Popen([PROGRAM, *words], stdout=subprocess.DEVNULL)
-    time.sleep(rng.uniform(0, 1.2 * min(change_seconds, 0.05)))
-    process.kill()
-    code = process.wait()
-    assert code in (0, -9), code
-    kills += code != 0
+    is_confirmed = run_and_kill(*words, after=rng.uniform(0, seconds))
+    kills += not is_confirmed
 
-    if code != 0 and listing_of(store) == before:
+    if not is_confirmed and listing_of(store) == before:
         assert run(*words) == f"@2\tfolder\t/new{attempt}/work/lib\n"
     assert listing_of(store) == after, f"attempt {attempt}"
 
