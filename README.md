@@ -1,24 +1,60 @@
 # subtree
 
-A storage engine for a made-up tree of folders and files, with a command that drives it. It moves a
-subtree of any size in one step, refuses cycles and duplicate names, and survives being killed.
-Checkpoints let you review a reorganization and take it back, or bring back one deleted folder.
+`subtree` is for a developer who has to reorganize a large tree safely. It keeps a made-up tree of
+folders and files in its own data files, and never touches the real ones on your disk. It moves a
+subtree of any size in one step, and refuses a move that would make a cycle or give two siblings the
+same name. If it's killed, a change is either wholly made or not made at all. Checkpoints let you
+review a reorganization and take it back, or bring back one deleted folder.
 
-Build it with `stet build -o tmp/subtree`, and put tmp/ on your PATH. `demo` below is the folder
-that holds the store.
+## Reorganize a tree
+Build the program with `stet build -o tmp/subtree`, and put that tmp/ folder on your PATH. The
+examples on this page follow on from each other, starting in an empty folder.
+
+Make a store, which is a folder that's named `demo` here, and load a tree into it. A batch makes all
+of a script's changes or none, and prints the permanent id of each entry that it creates.
 
     $ subtree demo init
-    $ subtree demo mkdir /src
+    $ printf '%s\n' 'mkdir /src' 'mkdir /src/lib' "create '/src/lib/read me'" 'mkdir /tmp' > load
+    $ subtree demo batch < load
     @1
-    $ printf '%s\n' 'mkdir /src/lib' "create '/src/lib/read me'" 'mkdir /old' | subtree demo batch
     @2
     @3
     @4
-    $ subtree demo move /src /src/lib
-    subtree: a folder can't be moved inside itself
+
+Make a checkpoint, and then reorganize the tree. A move that would break it is refused.
+
+    $ subtree demo checkpoint before
+    $ subtree demo mkdir /old
+    @5
     $ subtree demo move /src /old --as v1
-    $ subtree demo find @3
+    $ subtree demo delete /tmp
+    $ subtree demo move /old /old/v1/lib
+    subtree: a folder can't be moved inside itself
+
+Review the result. `diff` says what has changed since the checkpoint, and `list -r` shows the tree.
+
+    $ subtree demo diff before
+    moved	@1	folder	/src	/old/v1
+    deleted	@4	folder	/tmp
+    added	@5	folder	/old
+    $ subtree demo list -r /
+    @5	folder	/old
+    @1	folder	/old/v1
+    @2	folder	/old/v1/lib
     @3	file	/old/v1/lib/read me
+
+Take it back. A `restore` discards the changes that no checkpoint has, so make another one first.
+
+    $ subtree demo checkpoint after
+    $ subtree demo restore before
+    $ subtree demo list -r /
+    @1	folder	/src
+    @2	folder	/src/lib
+    @3	file	/src/lib/read me
+    @4	folder	/tmp
+
+## Commands
+"Today's tree" is the tree as it is now, as opposed to a checkpoint's.
 
 | `subtree STORE …` | What it does |
 |-|-|
@@ -49,14 +85,62 @@ neither changes anything. 3 is a damaged store or a failed read or write, 101 is
 couldn't be written, and 141 is a closed pipe. After those, or a kill, a change is either wholly
 made or not made at all.
 
-For a generated script, use `batch --require-end`, and have the generator print the line `end` last.
-If it dies before that, the batch is refused as incomplete. A plain `batch` can't tell that its
-input stopped between two lines, and commits the lines that it got.
+### Batches
+A batch takes only `mkdir`, `create`, `rename`, `move` and `delete`. A plain `batch` can't tell that
+its input stopped between two lines, and commits the lines that it got. So for a generated script,
+use `batch --require-end`, and have the generator print the line `end` last. If it dies before that,
+the batch is refused as incomplete.
 
-    $ printf '%s\n' 'rename /old older' | subtree demo batch --require-end
+    $ printf '%s\n' 'rename /tmp scratch' | subtree demo batch --require-end
     subtree: the script is incomplete: it has no whole end line
-    $ printf '%s\n' 'rename /old older' 'mkdir /old' end | subtree demo batch --require-end
-    @5
+    $ printf '%s\n' 'rename /tmp scratch' 'mkdir /new' end | subtree demo batch --require-end
+    @6
+
+### Checkpoints
+`find`, `list` and `search` take `--at NAME`, and then answer as they would have when that
+checkpoint was made.
+
+    $ subtree demo find @3 --at after
+    @3	file	/old/v1/lib/read me
+
+`diff` matches entries by id, and prints them in that order. An entry is `moved` if its own name or
+its parent's id differs, so one that was only carried along has no line.
+
+`restore` brings entries back with their old ids, and never lets an id be given out again. It keeps
+every checkpoint, so you can go forward again, but changes that no checkpoint has are lost.
+
+`checkpoint`, `restore`, `undelete` and `forget` are all or nothing, like any other change.
+**Checkpoints can take a lot of room,** as "Time and room" explains, so `forget` those that you no
+longer need.
+
+A store from before there were checkpoints opens as it is. Once this version has changed or
+compacted it, earlier versions can't read its head, and call it damaged.
+
+### Bringing back one folder
+`undelete` brings back one file or folder, and keeps all the work that's been done since. ENTRY is
+looked up in the checkpoint. It goes into the folder that held it then, wherever that is now, and
+all that comes back has its old id, kind and name.
+
+    $ printf '%s\n' 'delete -r /src/lib' 'move /src /new' | subtree demo batch
+    $ subtree demo undelete before /src/lib
+    @2	folder	/new/src/lib
+
+It's refused, in this order, if there's no such checkpoint, the checkpoint lacks the entry, the
+entry still exists at any path, its parent is gone, or another entry there has taken its name. If
+the parent is gone, undelete that. If the name is taken, rename the other entry first. Anything that
+was moved out of the folder and still exists stays where it is, with just what it holds today.
+
+### Damaged checkpoints
+To be as quick as a move, **`restore` doesn't verify the checkpoint**. It can exit with 0 and leave
+you with a damaged tree. So make a checkpoint first, and if the restored tree turns out to be
+damaged, `restore safe` brings the sound one back.
+
+    $ subtree demo checkpoint safe && subtree demo restore before
+    $ subtree demo restore safe
+
+`check` names the oldest damaged checkpoint, if today's tree is sound. While there's one, `check`
+and `compact` exit with 3, and no space is reclaimed. You can `forget` them in any order, and then
+the store is sound again.
 
 ## Backups
 These commands use GNU coreutils and `flock`, and `demo` may be a link. The first copies the store
@@ -86,57 +170,29 @@ a byte that goes bad in the shared file is bad in both, so keep a full copy too.
 a store that shares its data takes the time and the room of a compaction. If there isn't room, it
 fails with exit code 3, and every copy's tree is as it was.
 
-## Checkpoints
-Make one before a batch, to see what the batch did and to take it back. `find`, `list` and `search`
-take `--at NAME`, and then answer as they would have when that checkpoint was made.
+## Time and room
+These figures are from one machine, and for a million entries, which took 68 to 75 MB.
 
-    $ subtree demo checkpoint before
-    $ printf '%s\n' 'move /older/v1 /old' 'delete -r /old/v1/lib' 'mkdir /new' | subtree demo batch
-    @6
-    $ subtree demo diff before
-    moved	@1	folder	/older/v1	/old/v1
-    deleted	@2	folder	/older/v1/lib
-    deleted	@3	file	/older/v1/lib/read me
-    added	@6	folder	/new
-    $ subtree demo restore before
-    $ subtree demo mkdir /new
-    @7
+Loading them took 2 s and 370 MB of memory, since a batch is held in memory until it commits. A move
+took under 10 ms, and a compaction 0.14 s. A move or a rename reads each folder above its
+destination, which takes about 3 ms at a depth of 10,000.
 
-`diff` matches entries by id, and prints them in that order. An entry is `moved` if its own name or
-its parent's id differs, so one that was only carried along has no line.
+`checkpoint` and `restore` took as long as a move, and checkpoints don't slow other changes.
+`forget` reads the branches of all the other trees, which took 4 ms with a hundred checkpoints, one
+move apart. `undelete` holds the subtree in memory. It took 4 ms for a hundred entries, and 1.4 s
+and 350 MB for them all.
 
-`restore` brings entries back with their old ids, and never lets an id be given out again. It keeps
-every checkpoint, so you can go forward again, but changes that no checkpoint has are lost.
+**The room that a checkpoint takes depends on how scattered the later changes are.** Entries are
+stored in nodes of up to about 4 KB, each with dozens of them. A change to one entry writes a new
+copy of each node that it touches, and the checkpoint keeps the whole of the old one. Those hundred
+checkpoints, one move apart, added only 4% to the compacted store. But 10,000 scattered moves touch
+most of the nodes, though they move just 1% of the files. The store in slow/check_time.sh has twenty
+checkpoints that are that far apart. It takes 931 MB, even compacted, where its tree alone takes
+68 MB. Only `forget` frees that room.
 
-To be as quick as a move, **`restore` doesn't verify the checkpoint**. It can exit with 0 and leave
-you with a damaged tree. So make a checkpoint first, and if the restored tree turns out to be
-damaged, `restore safe` brings the sound one back.
-
-    $ subtree demo checkpoint safe && subtree demo restore before
-    $ subtree demo restore safe
-
-`check` names the oldest damaged checkpoint, if today's tree is sound. While there's one, `check`
-and `compact` exit with 3, and no space is reclaimed. You can `forget` them in any order, and then
-the store is sound again.
-
-`undelete` brings back one file or folder, and keeps all the work that's been done since. ENTRY is
-looked up in the checkpoint. It goes into the folder that held it then, wherever that is now, and
-all that comes back has its old id, kind and name.
-
-    $ printf '%s\n' 'delete -r /older/v1/lib' 'move /older/v1 /new' | subtree demo batch
-    $ subtree demo undelete before /older/v1/lib
-    @2	folder	/new/v1/lib
-
-It's refused, in this order, if there's no such checkpoint, the checkpoint lacks the entry, the
-entry still exists at any path, its parent is gone, or another entry there has taken its name. If
-the parent is gone, undelete that. If the name is taken, rename the other entry first. Anything that
-was moved out of the folder and still exists stays where it is, with just what it holds today.
-
-`checkpoint`, `restore`, `undelete` and `forget` are changes like any other, except that a batch
-can't have them. A copy of the store starts with the same checkpoints, and then keeps its own.
-
-A store from before there were checkpoints opens as it is. Once this version has changed or
-compacted it, earlier versions can't read its head, and call it damaged.
+`check` took 0.5 s for a tree that was loaded in order, and 3 s for a million files in random
+folders. A checkpoint adds at most about its own tree's time, and little if it's a few moves from
+the one before. With those twenty checkpoints, the 3 s became a minute.
 
 ## How it works
 Each entry's record has its parent's id and its own name, and an index maps a parent and a name to
@@ -156,18 +212,6 @@ copies each of those once. `diff` skips the nodes that two trees share, and `che
 checkpoint where it differs from the one before, or whole if they differ widely. With checkpoints,
 the amount of garbage is an estimate, so a compaction may come early, but never late
 (src/usage.stet).
-
-On one machine, a million entries took 75 MB. Loading them took 2 s and 370 MB of memory, since a
-batch is held in memory until it commits. A move took under 10 ms, and a compaction 0.14 s. A move
-or a rename reads each folder above its destination, which takes about 3 ms at a depth of 10,000.
-At a million entries, `checkpoint` and `restore` took as long as a move, and a hundred checkpoints,
-one move apart, added 4% to the compacted store. `forget` reads the branches of all the other trees,
-which took 4 ms there. `undelete` holds the subtree in memory. It took 4 ms for a hundred of those
-entries, and 1.4 s and 350 MB for them all.
-
-`check` took 0.5 s for that tree alone, and 3 s for a million files in random folders. A checkpoint
-adds at most about its own tree's time, and little if it's a few moves from the one before. With
-twenty of them, each 10,000 random moves apart, the 3 s became a minute (slow/check_time.sh).
 
 ## What's proved, and what's tested
 ### Where the proofs stop

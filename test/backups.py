@@ -10,14 +10,12 @@ import tempfile
 import time
 from pathlib import Path
 
-from helpers import PROGRAM, run, state_of
+from helpers import README, code_blocks, put_on_path, run, state_of
 
-README = (Path(__file__).resolve().parent.parent / "README.md").read_text()
-COMMANDS = re.findall(r"(?:^    .*\n)+", README.split("\n## Backups\n")[1].split("\n## ")[0], re.M)
+COMMANDS = code_blocks(README.split("\n## Backups\n")[1].split("\n## ")[0])
 TOP = os.getcwd()
 
-os.symlink(PROGRAM, "subtree")
-os.environ["PATH"] = TOP + os.pathsep + os.environ["PATH"]
+put_on_path()
 
 
 # Runs a command with `name` as the backup's, and returns whether it worked. If not, it must say so.

@@ -1,9 +1,12 @@
 # What the scripts share, to run the built program, $PROGRAM, and to kill it.
 import os
+import re
 import subprocess
 import time
+from pathlib import Path
 
 PROGRAM = os.environ["PROGRAM"]
+README = (Path(__file__).resolve().parent.parent / "README.md").read_text()
 
 
 # Runs a command that has to succeed, with these lines as its input, and returns what it prints.
@@ -43,3 +46,13 @@ def run_and_kill(*words, after):
     code = process.wait()
     assert code in (0, -9), code
     return code == 0
+
+
+def code_blocks(markdown):
+    return re.findall(r"(?:^    .*\n)+", markdown, re.M)
+
+
+# Lets a shell run the program by the name that README.md gives it.
+def put_on_path():
+    os.symlink(PROGRAM, "subtree")
+    os.environ["PATH"] = os.getcwd() + os.pathsep + os.environ["PATH"]
