@@ -214,19 +214,23 @@ the amount of garbage is an estimate, so a compaction may come early, but never 
 (src/usage.stet).
 
 ## What's proved, and what's tested
-### Where the proofs stop
-- They let any change end with a failed read or a report of damage, and don't rule out a panic or a
-  loop that never ends. That a valid change goes through is only tested.
-- They cover the operations, and not the command line. It's only tested that a command runs the
-  right operation and no other, and that a batch runs all its lines. So are output and exit codes.
-- The proofs of the tree, checkpoints and `undelete` assume that the storage gives back what was put
-  in it. That's only tested, and has three parts:
-  - The B+ tree answers as a map does (`acts_as_map` in src/btree.stet).
-  - A folder's listing is right (`lists_truly` in src/tables.stet).
-  - Each change starts from what the last one committed. So it's only tested that a checkpoint is
-    still there, with the same tree, after later changes, compactions and kills.
+The program is written in Stet, whose compiler can prove a claim for every input, where a test only
+tries some. `stet prove --thorough` runs the proofs, and `stet test --thorough --scripts` the tests.
 
-### Proved of the tree, whatever its size and shape
+**It's proved** that no create, move, rename or delete makes a cycle, gives two siblings the same
+name or reuses an id, whatever the size and shape of the tree, and that one which is refused isn't
+saved. After a move, everything beneath the folder is at its new path, and every other entry is
+where it was. An `undelete` moves and removes nothing that's already there. New data is flushed to
+the disk before the store is switched over to it.
+
+**The proofs about the tree assume** that it was in good order before the change, and that the
+storage beneath it gives back what was put in.
+
+**It's only tested** that the storage does so, that a store survives a kill or a power cut, and that
+a checkpoint keeps its tree as time goes on. So is the command line, with all that it prints, and
+that a valid change goes through at all. The rest of this section has the details.
+
+### Proved of the tree
 A tree is *sound* if its index agrees with its records, and each entry is in a folder, can be
 reached from the root, and has an id that was given out (src/tree_laws.stet). So it has no cycle,
 and no two siblings share a name. An empty tree is sound. Starting from any sound tree:
@@ -293,27 +297,39 @@ With that option, a batch is only committed if it has a line whose only word is 
 newline, and just blank lines and comments after it. Such a batch is never called incomplete.
 Reading the option, how a line is split into words, and which fault is reported are only tested.
 
-### Only tested
-- That a change is all or nothing, and stays once it's confirmed: with simulated kills, power cuts
-  and disk failures, also during recovery and compaction, and with real kills (test/kill.py).
-- The B+ tree, and that a compaction copies all of it.
-- Parsing, which reason a refusal gives, and `list`, `search` and `check`. Every kind of
-  change is also compared with a model that stores whole paths.
-- `diff`, `--at` and the order of `checkpoints`, which are compared with a model that copies the
-  whole tree, as are `restore`, `undelete` and `forget`. Real kills are in test/checkpoints.py and
-  test/undelete.py.
-- The room that checkpoints take, and that it's reclaimed. That `check` finds in a checkpoint what
-  it would in today's tree, and how long that takes (test/check_time.py).
-- That damage is reported: flipped bits, short or missing files, values that can't be decoded, and
-  records or an index with a loop in them.
-- That damaged checkpoints can be forgotten, and a sound one restored, also in a hard-linked copy.
-- That a command keeps to one store while another takes its name, and that files keep their
-  permissions.
-- That hard-linked copies keep their own trees, with changes and compactions in any order, at the
-  same time, killed or out of room (also test/links.py).
-- The commands under Backups, which test/backups.py reads from this file and runs.
-- Commands that run at the same time, and trees that are large, wide or deep (test/large.sh).
+### What the proofs assume, and where they stop
+- The proofs of the tree, checkpoints and `undelete` assume that the storage gives back what was put
+  in it. That's only tested, and has three parts:
+  - The B+ tree answers as a map does (`acts_as_map` in src/btree.stet).
+  - A folder's listing is right (`lists_truly` in src/tables.stet).
+  - Each change starts from what the last one committed. So it's only tested that a checkpoint is
+    still there, with the same tree, after later changes, compactions and kills.
+- They let any change end with a failed read or a report of damage, and don't rule out a panic or a
+  loop that never ends.
+- They cover the operations, and not the command line. It's only tested that a command runs the
+  right operation and no other, and that a batch runs all its lines. So are output and exit codes.
 
-### Checked at run time
-The checksum of the head, and of each node as it's read, and that following parents or children
-doesn't go round in a loop. Only `check` verifies that a whole stored tree is sound.
+As it runs, the program checks the checksum of the head and of each node that it reads, and that
+following parents or children doesn't go round in a loop. Only `check` verifies that a whole stored
+tree is sound.
+
+### Only tested
+- **Crashes.** Changes meet simulated kills, power cuts and disk failures, also during recovery and
+  compaction. They have to be all or nothing, and to stay once they're confirmed. test/kill.py,
+  test/checkpoints.py and test/undelete.py do the same with real kills.
+- **Storage.** The B+ tree is compared with a plain map, also after a compaction. Other tests
+  measure the room that checkpoints take, and see that it's reclaimed.
+- **Answers.** Examples cover parsing, the reason that a refusal gives, `list`, `search` and
+  `check`. Every kind of change is compared with a model that stores whole paths. `diff`, `--at`,
+  `checkpoints`, `restore`, `undelete` and `forget` are compared with one that copies whole trees.
+- **Damage.** Flipped bits, short or missing files, values that can't be decoded, and loops in the
+  records or the index have to be reported. `check` has to find in a checkpoint what it would in
+  today's tree. Damaged checkpoints are forgotten, and a sound one is restored, also in a
+  hard-linked copy.
+- **Sharing.** Commands run at the same time, and have to keep to one store while another takes its
+  name. Hard-linked copies have to keep their own trees, whether they're changed and compacted in
+  any order, at the same time, killed or out of room. Files have to keep their permissions.
+- **Size.** test/large.sh tries trees that are large, wide or deep, and test/check_time.py times
+  `check`.
+- **This page.** test/readme.py and test/backups.py run its examples and its backup commands as
+  they're printed.
