@@ -29,6 +29,7 @@ claim never uses records.retire_ids except [Forest.restore]
 claim never uses tree.put_back except [Forest.undelete]
 claim never uses Forest.save except [Forest.keep, Forest.write_all]
 claim never uses BTree.switch_to except [Forest.restore, check_store]
+claim never uses BTree.new except [Forest.new, Forest.open, Forest.write_all, store.Snapshot.tree]
 
 claim never uses files except [
   files.read,
